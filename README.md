@@ -1,0 +1,2 @@
+# drain
+Finds where liquid resin stays trapped in a model that's built of cubes, and proposes drain holes.

@@ -1,0 +1,46 @@
+// Cells, the six directions between them, and the box that holds a model.
+
+// A cell's place, counted from 0. Columns run from left to right, rows from back to front, and
+// layers from bottom to top, as the model's file has them.
+pub data Point { column: Int, row: Int, layer: Int }
+
+// A side of the model, which is also the direction in which that side faces.
+pub table Side | columns: Int | rows: Int | layers: Int {
+  bottom       | 0            | 0         | -1
+  top          | 0            | 0         | 1
+  left         | -1           | 0         | 0
+  right        | 1            | 0         | 0
+  front        | 0            | 1         | 0
+  back         | 0            | -1        | 0
+}
+
+pub table Side.opposite(self) -> Side {
+  :bottom => :top
+  :top    => :bottom
+  :left   => :right
+  :right  => :left
+  :front  => :back
+  :back   => :front
+}
+
+// Returns the cell that shares this one's face on the given side.
+pub fn Point.step(self, side: Side) -> Point {
+  Point { column: @column + side.columns, row: @row + side.rows, layer: @layer + side.layers }
+}
+
+// The size of a model's box, in cells. Everything beyond it is open air.
+pub data Bounds { columns: Size, rows: Size, layers: Size }
+
+pub fn Bounds.has(self, point: Point) -> Bool {
+  0 <= point.column < @columns and 0 <= point.row < @rows and 0 <= point.layer < @layers
+}
+
+pub fn Bounds.volume(self) -> Int { @columns * @rows * @layers }
+
+test "each side leads to a different neighbor, and its opposite leads back" {
+  origin = Point { column: 0, row: 0, layer: 0 }
+  neighbors = Side.all.map(side => origin.step(side))
+  expect Set.of(neighbors).size == 6
+  expect neighbors.all(point => point.column.abs() + point.row.abs() + point.layer.abs() == 1)
+  expect Side.all.all(side => origin.step(side).step(side.opposite()) == origin)
+}

@@ -1,0 +1,30 @@
+import ./cell_set { CellSet }
+import ./geometry { Bounds, Point }
+
+// What's in a cell, and how a model's file draws it.
+pub table Cell | symbol: u8 {
+  empty        | '.'
+  hidden       | '#'
+  visible      | 'V'
+}
+
+pub type Model { pub readonly cubes: CellSet, pub readonly visible: CellSet }
+
+// Returns a model with no cubes yet.
+pub fn Model.new(bounds: Bounds) -> Model {
+  Model { cubes: CellSet(bounds), visible: CellSet(bounds) }
+}
+
+pub fn Model.bounds(self) -> Bounds { @cubes.bounds }
+
+// The cells beyond the model's box are empty.
+pub fn Model.at(self, point: Point) -> Cell {
+  if not @cubes.has(point) { :empty } else if @visible.has(point) { :visible } else { :hidden }
+}
+
+pub fn Model.add_cube(edit self, point: Point, is_visible: Bool) {
+  require @bounds().has(point)
+
+  @cubes.add(point)
+  if is_visible { @visible.add(point) }
+}

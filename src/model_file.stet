@@ -1,0 +1,92 @@
+// Reads a model that's drawn as text: a block of rows for each layer, from the bottom up, with
+// blank lines between the layers.
+import ./geometry { Bounds, Point }
+import ./model { Cell, Model }
+
+// Lines and columns are counted from 1.
+pub type Mistake =
+  | no_layers
+  | unknown_symbol(line: Int, column: Int)
+  | uneven_row(line: Int, columns: Int, expected: Int)
+  | uneven_layer(line: Int, rows: Int, expected: Int)
+
+pub fn Mistake.message(self) -> Text {
+  match self {
+    :no_layers => "the model has no layers"
+    :unknown_symbol(line, column) => "line {line}, column {column}: expected #, V or ."
+    :uneven_row(line, columns, expected) =>
+      "line {line}: this row has {columns.with_noun("cell")}, but the first has {expected}"
+    :uneven_layer(line, rows, expected) =>
+      "line {line}: this layer has {rows.with_noun("row")}, but the first has {expected}"
+  }
+}
+
+type Row { line: Int, cells: List<Cell> }
+
+const byte_order_mark: [u8] = [0xEF, 0xBB, 0xBF]
+
+pub fn parse(file: [u8]) -> Model {
+  layers = read_layers(file.strip_prefix(byte_order_mark) else file)
+  var model = Model(measure(layers))
+  for layer, rows in layers {
+    for row, drawn in rows {
+      for column, cell in drawn.cells {
+        if cell is not :empty {
+          model.add_cube(Point { column, row, layer }, cell is :visible)
+        }
+      }
+    }
+  }
+
+  model
+}
+
+// Every layer that this returns has at least one row.
+fn read_layers(file: [u8]) -> List<List<Row>> {
+  var layers = List<List<Row>>(), line = 0, starts_layer = true
+  for text in file.split('\n') {
+    line += 1
+    (before_comment, comment) = text.cut(';')
+    symbols = before_comment.trim_end()
+    if symbols.is_empty() {
+      if comment is none { starts_layer = true }
+      continue
+    }
+
+    if starts_layer { layers.push([]) }
+    starts_layer = false
+    layers[layers.size - 1].push(read_row(symbols, line))
+  }
+
+  layers
+}
+
+fn read_row(symbols: [u8], line: Int) -> Row {
+  var cells = List<Cell>()
+  for index, symbol in symbols {
+    cell = Cell.all.first_where(cell => cell.symbol == symbol)
+      else fail Mistake.unknown_symbol(line, index + 1)
+    cells.push(cell)
+  }
+
+  Row { line, cells }
+}
+
+// Fails unless the rows make up a whole box.
+fn measure(layers: [List<Row>]) -> Bounds {
+  first = layers.first() else fail Mistake.no_layers
+  bounds = Bounds { columns: first[0].cells.size, rows: first.size, layers: layers.size }
+  for rows in layers {
+    if rows.size != bounds.rows {
+      fail Mistake.uneven_layer(rows[0].line, rows.size, bounds.rows)
+    }
+
+    for row in rows {
+      if row.cells.size != bounds.columns {
+        fail Mistake.uneven_row(row.line, row.cells.size, bounds.columns)
+      }
+    }
+  }
+
+  bounds
+}
