@@ -1,4 +1,4 @@
-import ./geometry { Bounds, Point }
+import ./geometry { Bounds, Point, Side }
 
 // A set of cells within a box.
 pub type CellSet { pub readonly bounds: Bounds, flags: List<Bool> }
@@ -19,8 +19,59 @@ pub fn CellSet.add(edit self, point: Point) {
   @flags[index_of(@bounds, point)] = true
 }
 
+pub fn CellSet.remove(edit self, point: Point) {
+  require @bounds.has(point)
+
+  @flags[index_of(@bounds, point)] = false
+}
+
+// Returns the box's other cells.
+pub fn CellSet.complement(self) -> CellSet {
+  CellSet { bounds: @bounds, flags: @flags.map(flag => not flag) }
+}
+
+// Returns the cells that pass the test, in the order of the model's file.
+pub fn CellSet.filter(self, is_wanted: fn(Point) -> Bool) -> List<Point> {
+  var wanted = List<Point>()
+  for index, flag in @flags {
+    if not flag { continue }
+    point = point_at(@bounds, index)
+    if is_wanted(point) { wanted.push(point) }
+  }
+
+  wanted
+}
+
+// Removes the cells that can be reached from the starts, by steps toward these sides that stay
+// within the set, and returns them.
+pub fn CellSet.remove_reachable(edit self, starts: [Point], sides: [Side]) -> List<Point> {
+  var reached = List<Point>()
+  for start in starts { @move_to(edit reached, start) }
+
+  var done = 0
+  while done < reached.size {
+    point = reached[done]
+    for side in sides { @move_to(edit reached, point.step(side)) }
+    done += 1
+  }
+
+  reached
+}
+
+fn CellSet.move_to(edit self, edit reached: List<Point>, point: Point) {
+  if @has(point) {
+    @remove(point)
+    reached.push(point)
+  }
+}
+
 fn index_of(bounds: Bounds, point: Point) -> Int {
   (point.layer * bounds.rows + point.row) * bounds.columns + point.column
+}
+
+fn point_at(bounds: Bounds, index: Int) -> Point {
+  line = index / bounds.columns
+  Point { column: index % bounds.columns, row: line % bounds.rows, layer: line / bounds.rows }
 }
 
 test "a row doesn't wrap around into the next" {

@@ -23,6 +23,9 @@ pub table Side.opposite(self) -> Side {
   :back   => :front
 }
 
+// Returns the other five sides.
+pub fn Side.others(self) -> List<Side> { Side.all.filter(side => side != self) }
+
 // Returns the cell that shares this one's face on the given side.
 pub fn Point.step(self, side: Side) -> Point {
   Point { column: @column + side.columns, row: @row + side.rows, layer: @layer + side.layers }

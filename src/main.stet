@@ -21,9 +21,8 @@ fn main() -> u8 {
     return io.report(1, "drain: {system.unquoted_line(mistake.message())}")
   }
 
-  io.write_stdout(report.describe_model(model)) catch e {
-    return io.report(3, "drain: the report is incomplete: {e}")
-  }
+  text = "{report.describe_model(model)}\n{report.compare_orientations(model)}"
+  io.write_stdout(text) catch e { return io.report(3, "drain: the report is incomplete: {e}") }
 
   0
 }

@@ -1,0 +1,36 @@
+// Models for the tests.
+import random
+import ./geometry { Bounds, Point }
+import ./model { Model }
+import ./model_file
+
+// Builds a model from a drawing that has its layers side by side, with the bottom one on the left.
+pub fn draw(lines: [Str]) -> Model {
+  layers = List.filled_by(lines[0].words().count(), layer => {
+    lines.map(line => line.words().list()[layer]).join("\n")
+  })
+
+  model_file.parse(layers.join("\n\n"))
+}
+
+pub fn at(column: Int, row: Int, layer: Int) -> Point { Point { column, row, layer } }
+
+// Returns a small model that's riddled with holes. Some are dense enough to have sealed chambers,
+// and some are sparse enough to have thin necks and loose pieces.
+pub fn random_model(seed: u64) -> Model {
+  var rng = random.new(seed)
+  bounds = Bounds { columns: rng.between(3, 6), rows: rng.between(3, 6), layers: rng.between(2, 6) }
+  percent_solid = rng.between(45, 90)
+  percent_visible = [0, 15, 40, 70][rng.below(4)]
+  var model = Model(bounds)
+  for layer in 0..bounds.layers {
+    for row in 0..bounds.rows {
+      for column in 0..bounds.columns {
+        if rng.below(100) >= percent_solid { continue }
+        model.add_cube(at(column, row, layer), rng.below(100) < percent_visible)
+      }
+    }
+  }
+
+  model
+}
