@@ -58,6 +58,16 @@ pub fn CellSet.remove_reachable(edit self, starts: [Point], sides: [Side]) -> Li
   reached
 }
 
+// Splits the set into groups whose cells are joined by their faces, and visits each group.
+pub fn CellSet.each_group(self, visit: fn([Point])) {
+  var rest = copy self
+  for index in 0..@flags.size {
+    if rest.flags[index] {
+      visit(rest.remove_reachable([point_at(@bounds, index)], Side.all))
+    }
+  }
+}
+
 fn CellSet.move_to(edit self, edit reached: List<Point>, point: Point) {
   if @has(point) {
     @remove(point)

@@ -31,6 +31,11 @@ pub fn Point.step(self, side: Side) -> Point {
   Point { column: @column + side.columns, row: @row + side.rows, layer: @layer + side.layers }
 }
 
+// Returns a number that's greater for cells that are higher, when the side `down` faces down.
+pub fn Point.height(self, down: Side) -> Int {
+  -(@column * down.columns + @row * down.rows + @layer * down.layers)
+}
+
 // The size of a model's box, in cells. Everything beyond it is open air.
 pub data Bounds { columns: Size, rows: Size, layers: Size }
 

@@ -1,7 +1,9 @@
 import cli
 import io
 import system
+import ./drainage
 import ./model_file
+import ./pockets
 import ./report
 
 // Finds where resin stays trapped in a model that's built of cubes, and proposes drain holes.
@@ -21,7 +23,9 @@ fn main() -> u8 {
     return io.report(1, "drain: {system.unquoted_line(mistake.message())}")
   }
 
+  found = pockets.find(model, drainage.trapped_cells(model, :bottom), :bottom)
   text = "{report.describe_model(model)}\n{report.compare_orientations(model)}"
+    + "\nWith the bottom down:\n{report.list_pockets(found)}"
   io.write_stdout(text) catch e { return io.report(3, "drain: the report is incomplete: {e}") }
 
   0

@@ -52,3 +52,25 @@ pub fn Shape.trapped(self, down: Side) -> Set<Point> {
     wet = wet.difference(Set.of(leaking))
   }
 }
+
+// Splits the cells into the groups that are joined by their faces.
+pub fn groups(cells: Set<Point>) -> List<Set<Point>> {
+  var found = List<Set<Point>>()
+  for cell in cells {
+    var merged = Set.of([cell])
+    for group in found {
+      if neighbors(cell).any(next => group.has(next)) { merged.add_all(group) }
+    }
+
+    found.retain(group => not group.has_any(merged))
+    found.push(merged)
+  }
+
+  found
+}
+
+// Returns the groups of empty cells that have no way to the outside, not even upward.
+pub fn Shape.chambers(self) -> List<Set<Point>> {
+  groups(@inside.difference(@cubes))
+    .filter(group => group.all(cell => neighbors(cell).all(next => @inside.has(next))))
+}
