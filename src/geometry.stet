@@ -26,9 +26,13 @@ pub table Side.opposite(self) -> Side {
 // Returns the other five sides.
 pub fn Side.others(self) -> List<Side> { Side.all.filter(side => side != self) }
 
-// Returns the cell that shares this one's face on the given side.
-pub fn Point.step(self, side: Side) -> Point {
-  Point { column: @column + side.columns, row: @row + side.rows, layer: @layer + side.layers }
+// One step leads to the cell that shares this one's face on the given side.
+pub fn Point.step(self, side: Side, steps: Int = 1) -> Point {
+  Point {
+    column: @column + side.columns * steps,
+    row: @row + side.rows * steps,
+    layer: @layer + side.layers * steps,
+  }
 }
 
 // Returns a number that's greater for cells that are higher, when the side `down` faces down.

@@ -1,0 +1,25 @@
+import ./geometry { Point, Side }
+import ./model { Model }
+
+// A straight hole, one cube wide, through a wall. `inlet` is the empty cell that it starts beside.
+pub data Hole { inlet: Point, toward: Side, length: Int }
+
+// Returns the hole that leads from this cell to the next empty one, or none if there's no wall on
+// that side, or if the hole would meet a visible cube.
+pub fn through_wall(model: Model, inlet: Point, toward: Side) -> Hole? {
+  var point = inlet.step(toward), length = 0
+  while model.at(point) is :hidden {
+    point = point.step(toward)
+    length += 1
+  }
+
+  if length > 0 and model.at(point) is :empty { Hole { inlet, toward, length } } else { none }
+}
+
+// Returns the cubes that the hole removes, starting at its inlet.
+pub fn Hole.cubes(self) -> List<Point> {
+  List.filled_by(@length, index => @inlet.step(@toward, index + 1))
+}
+
+// Returns the empty cell where the hole comes out.
+pub fn Hole.outlet(self) -> Point { @inlet.step(@toward, @length + 1) }

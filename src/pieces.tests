@@ -1,0 +1,32 @@
+import ./holes
+import ./plain
+import ./samples { at, draw, random_model }
+
+test "cubes that meet at an edge are separate pieces" {
+  expect count(draw(["#.", ".#"]).cubes) == 2
+  expect count(draw(["##", ".#"]).cubes) == 1
+}
+
+test "a ring survives one cut, and a bar only loses an end" {
+  expect survives_cut(draw(["####", "#..#", "####"]).cubes, [at(1, 0, 0)])
+  expect not survives_cut(draw(["####", "#..#", "##.#"]).cubes, [at(1, 0, 0)])
+  expect survives_cut(draw(["###"]).cubes, [at(0, 0, 0), at(1, 0, 0)])
+  expect not survives_cut(draw(["###"]).cubes, [at(1, 0, 0)])
+}
+
+test "a piece doesn't survive being cut away whole" {
+  expect not survives_cut(draw(["##.#"]).cubes, [at(0, 0, 0), at(1, 0, 0)])
+}
+
+test "a cut is survived when the plain version counts as many pieces after it" (seed: u64) {
+  model = random_model(seed)
+  shape = plain.shape_of(model)
+  before = plain.groups(shape.cubes).size
+  expect count(model.cubes) == before
+  for inlet in shape.inside.difference(shape.cubes).keys().first_items(4) {
+    for hole in Side.all.filter_map(side => holes.through_wall(model, inlet, side)) {
+      after = plain.groups(shape.cubes.difference(Set.of(hole.cubes()))).size
+      expect survives_cut(model.cubes, hole.cubes()) == (after == before)
+    }
+  }
+}
