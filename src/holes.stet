@@ -23,3 +23,8 @@ pub fn Hole.cubes(self) -> List<Point> {
 
 // Returns the empty cell where the hole comes out.
 pub fn Hole.outlet(self) -> Point { @inlet.step(@toward, @length + 1) }
+
+// Returns the hole that removes the same cubes, from the other end.
+pub fn Hole.reversed(self) -> Hole {
+  Hole { inlet: @outlet(), toward: @toward.opposite(), length: @length }
+}

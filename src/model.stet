@@ -28,3 +28,9 @@ pub fn Model.add_cube(edit self, point: Point, is_visible: Bool) {
   @cubes.add(point)
   if is_visible { @visible.add(point) }
 }
+
+pub fn Model.remove_cube(edit self, point: Point) {
+  require @at(point) is :hidden
+
+  @cubes.remove(point)
+}

@@ -74,3 +74,39 @@ pub fn Shape.chambers(self) -> List<Set<Point>> {
   groups(@inside.difference(@cubes))
     .filter(group => group.all(cell => neighbors(cell).all(next => @inside.has(next))))
 }
+
+pub fn Shape.without(self, cut: [Point]) -> Shape {
+  Shape { ..self, cubes: @cubes.difference(Set.of(cut)) }
+}
+
+// A row of cubes, with an empty cell at each end.
+pub data Cut { inlet: Point, cubes: List<Point> }
+
+// Returns every cut that leads sideways or downward from a trapped cell to one that drains, and
+// has no visible cube. Some of them may split the model.
+pub fn Shape.draining_cuts(self, down: Side) -> List<Cut> {
+  wet = @trapped(down)
+  var cuts = List<Cut>()
+  for inlet in wet {
+    for first in neighbors(inlet).filter(next => height(next, down) <= height(inlet, down)) {
+      var cubes = List<Point>(), point = first
+      while @cubes.has(point) {
+        cubes.push(point)
+        point.column += first.column - inlet.column
+        point.row += first.row - inlet.row
+        point.layer += first.layer - inlet.layer
+      }
+
+      if not cubes.is_empty() and not wet.has(point) and not @visible.has_any(Set.of(cubes)) {
+        cuts.push(Cut { inlet, cubes })
+      }
+    }
+  }
+
+  cuts
+}
+
+// Returns whether each piece would still be there, and in one part.
+pub fn Shape.stays_whole(self, cut: [Point]) -> Bool {
+  groups(@cubes).all(piece => groups(piece.difference(Set.of(cut))).size == 1)
+}

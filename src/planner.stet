@@ -1,0 +1,87 @@
+// Chooses the drain holes.
+//
+// Liquid never rises, so the planner works from the lowest level up. A hole there also drains all
+// that flows down to it, and gives the pockets beside and above it somewhere to drain to. Within a
+// level, it takes the shortest hole from a trapped cell to one that drains, again and again.
+import ./cell_set { CellSet }
+import ./drainage
+import ./geometry { Side }
+import ./holes { Hole }
+import ./model { Model }
+import ./pieces
+
+// The model and its trapped cells are as the holes so far have left them.
+type Planner {
+  model: Model,
+  trapped: CellSet,
+  down: Side,
+  max_length: Int?,
+  candidates: Heap<Hole> = Heap(),
+  chosen: List<Hole> = [],
+}
+
+// Returns the holes in the order in which to make them.
+pub fn plan(model: Model, down: Side, max_length: Int?) -> List<Hole> {
+  var planner = Planner { model, trapped: drainage.trapped_cells(model, down), down, max_length }
+
+  // A hole that would have cut a part loose may be safe once another hole has removed that part,
+  // so go on until a whole round adds nothing.
+  loop {
+    count = planner.chosen.size
+    planner.run_round()
+    if planner.chosen.size == count { return planner.chosen }
+  }
+}
+
+fn Planner.run_round(edit self) {
+  flows = drainage.downstream(@down)
+  for inlet in @trapped.filter(cell => flows.any(side => @model.cubes.has(cell.step(side)))) {
+    for side in flows {
+      if holes.through_wall(@model, inlet, side) is some(hole) { @offer(hole) }
+    }
+  }
+
+  down = @down
+  while @candidates.pop((a, b) => rank(a, down) < rank(b, down)) is some(hole) {
+    // Since it was offered, another hole may have drained its inlet or crossed its path.
+    is_current =
+      @trapped.has(hole.inlet) and holes.through_wall(@model, hole.inlet, hole.toward) == hole
+    if is_current and pieces.survives_cut(@model.cubes, hole.cubes()) { @choose(hole) }
+  }
+}
+
+// Makes the hole a candidate, if it's short enough and would drain something.
+fn Planner.offer(edit self, hole: Hole) {
+  if @max_length is some(limit) and hole.length > limit { return }
+  if not @trapped.has(hole.inlet) or @trapped.has(hole.outlet()) { return }
+
+  down = @down
+  @candidates.push(hole, (a, b) => rank(a, down) < rank(b, down))
+}
+
+fn Planner.choose(edit self, hole: Hole) {
+  @chosen.push(hole)
+  cubes = hole.cubes()
+  for cube in cubes {
+    @model.remove_cube(cube)
+    @trapped.add(cube)
+  }
+
+  // The hole fills and runs dry, and each cell that drains with it can be another hole's outlet.
+  sources = drainage.upstream(@down)
+  for outlet in @trapped.remove_reachable(cubes, sources) {
+    for side in sources {
+      if holes.through_wall(@model, outlet, side) is some(hole_back) {
+        @offer(hole_back.reversed())
+      }
+    }
+  }
+}
+
+// The lowest hole comes first, then the shortest, and then one that points down. The rest only
+// breaks ties, in the order of the model's file.
+fn rank(hole: Hole, down: Side) -> (Int, Int, Bool, (Int, Int, Int, Int)) {
+  inlet = hole.inlet
+  place = (inlet.layer, inlet.row, inlet.column, Int(hole.toward))
+  (inlet.height(down), hole.length, hole.toward != down, place)
+}

@@ -1,0 +1,88 @@
+import ./plain { Cut }
+import ./samples { at, draw, random_model }
+
+test "a chamber gets one hole, and it's in the floor if no wall is thinner" {
+  model = draw(["#### #### #### ####", "#### #..# #..# ####", "#### #### #### ####"])
+  expect plan(model, :bottom, none) == [Hole { inlet: at(1, 1, 1), toward: :bottom, length: 1 }]
+  expect plan(model, :right, none) == [Hole { inlet: at(2, 1, 1), toward: :right, length: 1 }]
+}
+
+test "a thin wall beats a thick floor" {
+  model = draw([
+    "VVV VVV VVV VVV",
+    "V#V V#V V.# VVV",
+    "VVV VVV VVV VVV",
+  ])
+  expect plan(model, :bottom, none) == [Hole { inlet: at(1, 1, 2), toward: :right, length: 1 }]
+}
+
+test "a longer hole that drains everything beats a shorter one higher up, within the limit" {
+  model = draw(["VVV VVV VVV VVV VVV", "V#V V#V V.V V.# VVV", "VVV VVV VVV VVV VVV"])
+  expect plan(model, :bottom, each(none, 2))
+    == [Hole { inlet: at(1, 1, 2), toward: :bottom, length: 2 }]
+  expect plan(model, :bottom, 1) == [Hole { inlet: at(1, 1, 3), toward: :right, length: 1 }]
+}
+
+test "a pocket with no way to the outside drains through its neighbor" {
+  model = draw([
+    "VVVVV VVVVV VVVVV",
+    "VVV#V V.#.V VVVVV",
+    "VVVVV VVVVV VVVVV",
+  ])
+  expect plan(model, :bottom, none) == [
+    Hole { inlet: at(3, 1, 1), toward: :bottom, length: 1 },
+    Hole { inlet: at(1, 1, 1), toward: :right, length: 1 },
+  ]
+}
+
+test "no hole leads into a pocket that can't drain" {
+  model = draw([
+    "VVVVV VVVVV VVVVV",
+    "VVVVV V.#.V VVVVV",
+    "VVVVV VVVVV VVVVV",
+  ])
+  expect plan(model, each(Side.all), none).is_empty()
+}
+
+test "the shortest hole is passed over if a part hangs from its cube" {
+  // The cup's floor holds on only by the cube at its left, which holds on only by the left wall.
+  model = draw([
+    ".... VVVV",
+    "VV.. #.##",
+    ".... VVVV",
+  ])
+  expect plan(model, :bottom, none) == [Hole { inlet: at(1, 1, 1), toward: :right, length: 2 }]
+}
+
+// Replays a plan on the plain version, which finds every hole that's allowed at each step.
+fn check_plan(model: Model, down: Side, max_length: Int?) {
+  var shape = plain.shape_of(model)
+  for hole in plan(model, down, max_length) {
+    cubes = hole.cubes()
+    expect shape.draining_cuts(down).has(Cut { inlet: hole.inlet, cubes })
+    expect cubes.size <= (max_length else cubes.size)
+    expect shape.stays_whole(cubes)
+    shape = shape.without(cubes)
+    expect not shape.trapped(down).has(hole.inlet)
+  }
+
+  for cut in shape.draining_cuts(down) {
+    expect cut.cubes.size > (max_length else cut.cubes.size) or not shape.stays_whole(cut.cubes)
+  }
+}
+
+type ShortLimit = Int where 1 <= it <= 3
+
+test "each hole is allowed and drains its inlet, and no allowed hole is left" (
+  seed: u64,
+  down: Side,
+  max_length: ShortLimit?,
+) {
+  check_plan(random_model(seed), down, max_length)
+}
+
+test "a hole that's refused at first is made once another has made it safe" {
+  // A search found these models, in which one round isn't enough.
+  check_plan(random_model(1173), :right, none)
+  check_plan(random_model(13549), :top, none)
+}
