@@ -1,5 +1,6 @@
 import ./geometry { Point, Side }
 import ./model { Model }
+import ./pieces
 
 // A straight hole, one cube wide, through a wall. `inlet` is the empty cell that it starts beside.
 pub data Hole { inlet: Point, toward: Side, length: Int }
@@ -27,4 +28,19 @@ pub fn Hole.outlet(self) -> Point { @inlet.step(@toward, @length + 1) }
 // Returns the hole that removes the same cubes, from the other end.
 pub fn Hole.reversed(self) -> Hole {
   Hole { inlet: @outlet(), toward: @toward.opposite(), length: @length }
+}
+
+// Returns the model with these holes in it. This checks the rules for itself, and takes nothing on
+// trust from whatever chose the holes.
+pub fn drill(model: Model, holes: [Hole]) -> Model {
+  var drilled = model
+  for hole in holes {
+    for cube in hole.cubes() {
+      if drilled.at(cube) is not :hidden { panic("a hole passes only through hidden cubes") }
+      drilled.remove_cube(cube)
+    }
+  }
+
+  if not pieces.are_whole(model.cubes, drilled.cubes) { panic("no hole splits the model") }
+  drilled
 }

@@ -10,6 +10,21 @@ pub fn count(cubes: CellSet) -> Int {
   total
 }
 
+// Returns whether each piece of `before` has exactly one piece of `after` in it. `after` is what
+// remains of the cubes.
+pub fn are_whole(before: CellSet, after: CellSet) -> Bool {
+  var unreached = copy after, lost_a_piece = false
+  before.each_group(piece => {
+    if piece.first_where(cube => after.has(cube)) is some(cube) {
+      _ = unreached.remove_reachable([cube], Side.all)
+    } else {
+      lost_a_piece = true
+    }
+  })
+
+  not lost_a_piece and unreached.count() == 0
+}
+
 // Returns whether the piece that holds the cut, which is a row of cubes, would still be one piece
 // without it.
 //

@@ -18,6 +18,12 @@ test "a piece doesn't survive being cut away whole" {
   expect not survives_cut(draw(["##.#"]).cubes, [at(0, 0, 0), at(1, 0, 0)])
 }
 
+test "losing one piece doesn't make up for splitting another" {
+  before = draw(["###.#"]).cubes
+  expect are_whole(before, draw([each("###.#", ".#..#")]).cubes)
+  expect not are_whole(before, draw([each("#.#.#", "###..", "#.#..")]).cubes)
+}
+
 test "a cut is survived when the plain version counts as many pieces after it" (seed: u64) {
   model = random_model(seed)
   shape = plain.shape_of(model)
@@ -27,6 +33,10 @@ test "a cut is survived when the plain version counts as many pieces after it" (
     for hole in Side.all.filter_map(side => holes.through_wall(model, inlet, side)) {
       after = plain.groups(shape.cubes.difference(Set.of(hole.cubes()))).size
       expect survives_cut(model.cubes, hole.cubes()) == (after == before)
+
+      var remaining = copy model.cubes
+      for cube in hole.cubes() { remaining.remove(cube) }
+      expect are_whole(model.cubes, remaining) == (after == before)
     }
   }
 }

@@ -1,0 +1,54 @@
+// Works out what would happen in each orientation, and picks the best.
+import ./cell_set { CellSet }
+import ./drainage
+import ./geometry { Side }
+import ./holes { Hole }
+import ./model { Model }
+import ./planner
+import ./pockets { Pocket }
+
+// A model, and the liquid that stays in it.
+pub type Survey {
+  pub readonly model: Model,
+  pub readonly trapped: CellSet,
+  pub readonly pockets: List<Pocket>,
+}
+
+fn Survey.new(take model: Model, down: Side) -> Survey {
+  trapped = drainage.trapped_cells(model, down)
+  found = pockets.find(model, trapped, down)
+  Survey { model, trapped, pockets: found }
+}
+
+pub fn Survey.volume(self) -> Int { @trapped.count() }
+
+// What comes of printing the model with one side down, before and after it's drilled.
+pub type Outcome {
+  pub readonly down: Side,
+  pub readonly before: Survey,
+  pub readonly holes: List<Hole>,
+  pub readonly after: Survey,
+}
+
+pub fn Outcome.new(model: Model, down: Side, max_length: Int?) -> Outcome {
+  planned = planner.plan(model, down, max_length)
+
+  // The drilled model is surveyed afresh, so no figure comes from the planner's own bookkeeping.
+  after = Survey(holes.drill(model, planned), down)
+  Outcome { down, before: Survey(model, down), holes: planned, after }
+}
+
+pub fn Outcome.cubes_cut(self) -> Int { @holes.sum(hole => hole.length) }
+
+// Returns an outcome for each side, in the order of `Side.all`.
+pub fn compare(model: Model, max_length: Int?) -> List<Outcome> {
+  Side.all.map(down => Outcome(model, down, max_length))
+}
+
+// Prefers less liquid left, then fewer holes, fewer cubes cut, and less liquid to drain. A tie goes
+// to the earlier outcome.
+pub fn best(outcomes: [Outcome]) -> read Outcome {
+  outcomes.min_by(outcome => {
+    (outcome.after.volume(), outcome.holes.size, outcome.cubes_cut(), outcome.before.volume())
+  }) else panic("there's an outcome for each side")
+}

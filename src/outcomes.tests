@@ -1,0 +1,42 @@
+import ./plain
+import ./samples { draw, random_model }
+
+fn best_side(lines: [Str]) -> Side { best(compare(draw(lines), none)).down }
+
+test "a model that needs no turning stays as it's drawn" { expect best_side(["#"]) == :bottom }
+
+test "a cup is turned over and not drilled" {
+  expect best_side(["### ###", "### #.#", "### ###"]) == :top
+}
+
+test "a chamber is turned so that its one hidden cube can drain all of it" {
+  expect best_side(["VVVV VVVV VVVV", "VVVV V..# VVVV", "VVVV VVVV VVVV"]) == :bottom
+  expect best_side(["VVV VVV VVV VVV", "VVV V.V V.V V#V", "VVV VVV VVV VVV"]) == :top
+}
+
+test "the volumes are those that the plain version counts, before and after drilling" (
+  seed: u64,
+  down: Side,
+) {
+  model = random_model(seed)
+  outcome = Outcome(model, down, none)
+  shape = plain.shape_of(model)
+  drilled = shape.without(outcome.holes.flat_map(hole => hole.cubes()))
+  expect plain.shape_of(outcome.after.model) == drilled
+  expect outcome.cubes_cut() == shape.cubes.size - drilled.cubes.size
+  expect outcome.before.volume() == shape.trapped(down).size
+  expect outcome.after.volume() == drilled.trapped(down).size
+  expect outcome.after.pockets.sum(pocket => pocket.volume) == outcome.after.volume()
+
+  // Drilling never traps liquid in a new place.
+  expect shape.trapped(down).has_all(drilled.trapped(down))
+}
+
+test "no side leaves less liquid than the best one, or as little with fewer holes" (seed: u64) {
+  outcomes = compare(random_model(seed), none)
+  chosen = best(outcomes)
+  expect outcomes.map(outcome => outcome.down) == Side.all
+  for other in outcomes {
+    expect (chosen.after.volume(), chosen.holes.size) <= (other.after.volume(), other.holes.size)
+  }
+}
