@@ -1,17 +1,22 @@
 import cli
 import io
 import system
-import ./drainage
+import ./geometry { Side }
 import ./model_file
-import ./pockets
 import ./report
 
 // Finds where resin stays trapped in a model that's built of cubes, and proposes drain holes.
 data Options {
   file: cli.FileOrDash,  // the model, or - for standard input
+  down: Side?,           // plan for this side down, in place of the best one
+  max_length: Length?,   // allow no hole through more cubes than this
 }
 
-Options is cli.Cli { file as "MODEL" }
+type Length = Int where it >= 1, "must be at least 1"
+
+Options is cli.Cli {
+  file as "MODEL", down as "--down SIDE", max_length as "--max-length CUBES"
+}
 
 fn main() -> u8 {
   options = cli.read<Options>("drain") catch e { return cli.report(e) }
@@ -23,9 +28,7 @@ fn main() -> u8 {
     return io.report(1, "drain: {system.unquoted_line(mistake.message())}")
   }
 
-  found = pockets.find(model, drainage.trapped_cells(model, :bottom), :bottom)
-  text = "{report.describe_model(model)}\n{report.compare_orientations(model)}"
-    + "\nWith the bottom down:\n{report.list_pockets(found)}"
+  text = report.write(model, options.down, options.max_length)
   io.write_stdout(text) catch e { return io.report(3, "drain: the report is incomplete: {e}") }
 
   0

@@ -1,14 +1,17 @@
 // These tests run the real main on a simulated machine.
 import server/scenarios { CommandResult, run_command }
 
+// It has a thick hidden floor, a hidden cube in its upper wall, and no lid.
+const jar = "VVV\nV#V\nVVV\n\nVVV\nV#V\nVVV\n\nVVV\nV.V\nVVV\n\nVVV\nV.#\nVVV\n"
+
 fn with_tool(scene: fn()) {
-  scenarios.run(main, autostart: false, files: [("bar", "#V.\n")], scene)
+  scenarios.run(main, autostart: false, files: [("bar", "#V.\n"), ("jar", jar)], scene)
 }
 
 test "a model is read from a file, or from standard input" with scenarios {
   with_tool(() => {
     expect run_command("bar").stdout
-      .starts_with("The model is 3 wide, 1 deep and 1 high, with 2 cubes (1 visible).\n")
+      .starts_with("The model is 3 wide, 1 deep and 1 high, with 2 cubes (1 visible) in 1 piece.\n")
     expect run_command("-", input: "#V.\n") == run_command("bar")
   })
 }
@@ -31,5 +34,81 @@ test "a file that can't be read exits with 2" with scenarios {
   with_tool(() => {
     expect run_command("x")
       == CommandResult { exit_code: 2, stderr: "drain: \"x\": no such file or folder\n" }
+  })
+}
+
+test "the report compares the orientations, and goes on with the best" with scenarios {
+  expected = """
+    The model is 3 wide, 3 deep and 4 high, with 34 cubes (31 visible) in 1 piece.
+
+    Side down  Chambers  Cups  Trapped  Holes  Cubes cut  Still trapped
+    bottom            0     1        2      1          2              0
+    top               0     0        0      0          0              0  best
+    left              0     0        0      0          0              0
+    right             0     0        0      0          0              0
+    front             0     0        0      0          0              0
+    back              0     0        0      0          0              0
+
+    Printed with its top down, it traps no resin, and needs no holes.
+
+    """
+  with_tool(() => {
+    expect run_command("jar") == CommandResult { stdout: expected }
+  })
+}
+
+test "--down chooses the orientation" with scenarios {
+  expected = """
+    Printed with its bottom down, it traps 2 cells of resin:
+      A cup of 2 cells, lowest at layer 3, row 2, column 2.
+
+    Holes to drill, in this order:
+      1. Cut 2 cubes from layer 2, row 2, column 2, toward the bottom (downward).
+
+    Recounted, the drilled model traps no resin.
+    """
+  with_tool(() => {
+    expect run_command("jar --down bottom").stdout.contains(expected)
+  })
+}
+
+test "--max-length can leave resin behind, and the report says where" with scenarios {
+  expected = """
+    Holes to drill, in this order:
+      1. Cut 1 cube from layer 4, row 2, column 3, toward the right (sideways).
+
+    Recounted, the drilled model traps 1 cell of resin:
+      A cup of 1 cell, lowest at layer 3, row 2, column 2.
+    Any straight hole from there to a place that drains would
+    cut a visible cube, split the model or be longer than 1 cube.
+    """
+  with_tool(() => {
+    report = run_command("jar --down bottom --max-length 1").stdout
+    expect report.contains(expected)
+    expect report.contains("bottom            0     1        2      1          1              1\n")
+  })
+}
+
+test "a chamber that's visible all over gets no hole" with scenarios {
+  expected = """
+    No hole can be made.
+
+    Recounted, the drilled model traps 1 cell of resin:
+      A sealed chamber of 1 cell, lowest at layer 2, row 2, column 2.
+    Any straight hole from there to a place that drains would
+    cut a visible cube or split the model.
+    """
+  bead = "VVV\nVVV\nVVV\n\nVVV\nV.V\nVVV\n\nVVV\nVVV\nVVV\n"
+  with_tool(() => {
+    expect run_command("-", input: bead).stdout.contains(expected)
+  })
+}
+
+test "a wrong command line exits with 2" with scenarios {
+  with_tool(() => {
+    for arguments in ["", "jar --down up", "jar --max-length 0", "jar jar"] {
+      refusal = run_command(arguments)
+      expect refusal.exit_code == 2 and refusal.stdout == "" and refusal.stderr != ""
+    }
   })
 }

@@ -1,34 +1,97 @@
 // Words the results for the user.
 import unicode
-import ./drainage
 import ./geometry { Point, Side }
+import ./holes { Hole }
 import ./model { Model }
+import ./outcomes { Outcome }
+import ./pieces
 import ./pockets { Pocket }
 
-pub fn describe_model(model: Model) -> Text {
+// Compares the six orientations, and then gives the plan for `down`, or else for the best of them.
+pub fn write(model: Model, down: Side?, max_length: Int?) -> Text {
+  all = outcomes.compare(model, max_length)
+  best = outcomes.best(all)
+  chosen = all[Int(down else best.down)]
+  var sections: List<Text> = [
+    describe_model(model),
+    compare(all, best.down),
+    describe_trapped(chosen),
+  ]
+  if chosen.before.volume() > 0 {
+    sections.push(list_holes(chosen))
+    sections.push(describe_remains(chosen, max_length))
+  }
+
+  sections.join("\n")
+}
+
+fn describe_model(model: Model) -> Text {
   bounds = model.bounds()
   size = "{bounds.columns} wide, {bounds.rows} deep and {bounds.layers} high"
   cubes = "{model.cubes.count().with_noun("cube")} ({model.visible.count().with_commas()} visible)"
-  "The model is {size}, with {cubes}.\n"
+  "The model is {size}, with {cubes} in {pieces.count(model.cubes).with_noun("piece")}.\n"
 }
 
-pub fn compare_orientations(model: Model) -> Text {
-  var rows: List<List<Text>> = [["Side down", "Chambers", "Cups", "Trapped"]]
-  for down in Side.all {
-    trapped = drainage.trapped_cells(model, down)
-    found = pockets.find(model, trapped, down)
+fn compare(all: [Outcome], best: Side) -> Text {
+  var rows: List<List<Text>> = [
+    ["Side down", "Chambers", "Cups", "Trapped", "Holes", "Cubes cut", "Still trapped"],
+  ]
+  for outcome in all {
     counts = [
-      found.count(pocket => pocket.kind is :chamber),
-      found.count(pocket => pocket.kind is :cup),
-      trapped.count(),
+      outcome.before.pockets.count(pocket => pocket.kind is :chamber),
+      outcome.before.pockets.count(pocket => pocket.kind is :cup),
+      outcome.before.volume(),
+      outcome.holes.size,
+      outcome.cubes_cut(),
+      outcome.after.volume(),
     ]
-    rows.push([down.name] + counts.map(count => count.with_commas()))
+    var row: List<Text> = [outcome.down.name] + counts.map(count => count.with_commas())
+    if outcome.down == best { row.push("best") }
+    rows.push(row)
   }
 
-  unicode.format_table(rows, [:left, :right, :right, :right])
+  unicode.format_table(rows, [:left, :right, :right, :right, :right, :right, :right])
 }
 
-pub fn list_pockets(found: [Pocket]) -> Text {
+fn describe_trapped(outcome: Outcome) -> Text {
+  opening = "Printed with its {outcome.down.name} down, it traps"
+  volume = outcome.before.volume()
+  if volume == 0 { return "{opening} no resin, and needs no holes.\n" }
+  "{opening} {volume.with_noun("cell")} of resin:\n{list_pockets(outcome.before.pockets)}"
+}
+
+fn list_holes(outcome: Outcome) -> Text {
+  if outcome.holes.is_empty() { return "No hole can be made.\n" }
+  var text = "Holes to drill, in this order:\n"
+  for index, hole in outcome.holes {
+    text.add("  {index + 1}. {describe_hole(hole, outcome.down)}\n")
+  }
+
+  text
+}
+
+fn describe_hole(hole: Hole, down: Side) -> Text {
+  slope = if hole.toward == down { "downward" } else { "sideways" }
+  first_cube = place(hole.inlet.step(hole.toward))
+  "Cut {hole.length.with_noun("cube")} from {first_cube}, toward the {hole.toward.name} ({slope})."
+}
+
+fn describe_remains(outcome: Outcome, max_length: Int?) -> Text {
+  opening = "Recounted, the drilled model traps"
+  volume = outcome.after.volume()
+  if volume == 0 { return "{opening} no resin.\n" }
+
+  obstacles = if max_length is some(limit) {
+    "cut a visible cube, split the model or be longer than {limit.with_noun("cube")}"
+  } else {
+    "cut a visible cube or split the model"
+  }
+
+  "{opening} {volume.with_noun("cell")} of resin:\n{list_pockets(outcome.after.pockets)}"
+    + "Any straight hole from there to a place that drains would\n{obstacles}.\n"
+}
+
+fn list_pockets(found: [Pocket]) -> Text {
   var text = ""
   for pocket in found {
     text.add("  A {pocket.kind.noun} of {pocket.volume.with_noun("cell")}")
