@@ -6,6 +6,7 @@ import ./model { Model }
 import ./outcomes { Outcome }
 import ./pieces
 import ./pockets { Pocket }
+import ./slices
 
 // Compares the six orientations, and then gives the plan for `down`, or else for the best of them.
 pub fn write(model: Model, down: Side?, max_length: Int?) -> Text {
@@ -20,6 +21,7 @@ pub fn write(model: Model, down: Side?, max_length: Int?) -> Text {
   if chosen.before.volume() > 0 {
     sections.push(list_holes(chosen))
     sections.push(describe_remains(chosen, max_length))
+    sections.push(slices.draw(chosen))
   }
 
   sections.join("\n")
