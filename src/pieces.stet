@@ -28,37 +28,43 @@ pub fn are_whole(before: CellSet, after: CellSet) -> Bool {
 // Returns whether the piece that holds the cut, which is a row of cubes, would still be one piece
 // without it.
 //
-// A search spreads from each cube beside the cut, all at the same pace, and searches that meet are
-// merged. That usually settles it within a few cubes, however large the model is.
+// A search spreads from each cube beside the cut. They take turns, a cube at a time, and searches
+// that meet are merged. That usually settles it within a few cubes, and a loose part is found in
+// time that depends on its own size and not the model's.
 pub fn survives_cut(cubes: CellSet, cut: [Point]) -> Bool {
   removed = Set.of(cut)
-  var search_at = Map<Point, Size>(), frontier = List<(Point, Size)>()
+  var search_at = Map<Point, Size>(), searches = List<Search>()
   for point in cut.flat_map(cube => Side.all.map(side => cube.step(side))) {
     if cubes.has(point) and not removed.has(point) {
-      search_at[point] = frontier.size
-      frontier.push((point, frontier.size))
+      search_at[point] = searches.size
+      searches.push(Search { id: searches.size, frontier: Deque.of([point]) })
     }
   }
 
-  var merged = UnionFind.new(), searches = frontier.size
-  while searches > 1 {
-    for (point, search) in replace(edit frontier, []) {
+  var merged = UnionFind.new(), parts = searches.size
+  while parts > 1 {
+    for edit search in searches {
+      point = search.frontier.pop_front() else panic("finished searches are dropped")
       for side in Side.all {
         next = point.step(side)
         if not cubes.has(next) or removed.has(next) { continue }
         if search_at.get(next) is some(other) {
-          if merged.union(search, other) { searches -= 1 }
+          if merged.union(search.id, other) { parts -= 1 }
         } else {
-          search_at[next] = search
-          frontier.push((next, search))
+          search_at[next] = search.id
+          search.frontier.push_back(next)
         }
       }
     }
 
-    // A search that has run out of cubes without meeting the others has found a loose part.
-    spreading = Set.of(frontier.map(((_, search)) => merged.find(search)))
-    if searches > 1 and spreading.size < searches { return false }
+    // A part whose searches have all run out of cubes without meeting the others is loose.
+    if parts > 1 and searches.any(search => search.frontier.is_empty()) {
+      searches.retain(search => not search.frontier.is_empty())
+      if Set.of(searches.map(search => merged.find(search.id))).size < parts { return false }
+    }
   }
 
-  searches == 1
+  parts == 1
 }
+
+type Search { id: Size, frontier: Deque<Point> }
