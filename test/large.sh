@@ -1,0 +1,36 @@
+#!/bin/sh
+# Runs the built program, $PROGRAM, on large models whose answers can be worked out by hand.
+set -e
+
+# Writes a model with $1 cells along each side. $2 is an awk expression for the cell at x, y, z.
+draw() {
+  awk -v n="$1" "BEGIN {
+    for (z = 0; z < n; z++) {
+      for (y = 0; y < n; y++) { row = \"\"; for (x = 0; x < n; x++) row = row ($2); print row }
+      print \"\"
+    }
+  }" > model
+}
+
+expect_line() {
+  tr -s ' ' < report | grep -qxF -- "$1" || { echo "expected '$1' in:"; head -20 report; exit 1; }
+}
+
+# A box whose walls are 5 cubes thick, and hidden only in its right wall.
+draw 200 '(x >= 5 && x < 195 && y >= 5 && y < 195 && z >= 5 && z < 195) ? "." : x >= 195 ? "#" : "V"'
+"$PROGRAM" model > report
+expect_line 'bottom 1 0 6,859,000 1 5 0 best'
+expect_line 'left 1 0 6,859,000 0 0 6,859,000'  # The hidden wall is then the ceiling.
+expect_line ' 1. Cut 5 cubes from layer 6, row 6, column 196, toward the right (sideways).'
+expect_line 'Layers 7 to 195'
+
+# A foam of 50 by 50 by 50 bubbles, each of which needs a hole of its own.
+draw 101 '(x % 2 && y % 2 && z % 2) ? "." : "#"'
+"$PROGRAM" - < model > report
+expect_line 'bottom 125,000 0 125,000 125,000 125,000 0 best'
+
+# A brush whose rods meet only at their edges, so that most holes would cut a rod loose.
+draw 40 '((x + y) % 2 || z == 0) ? "#" : "."'
+"$PROGRAM" model --down bottom > report
+expect_line 'Printed with its bottom down, it traps 28,158 cells of resin:'
+expect_line 'Recounted, the drilled model traps no resin.'
