@@ -2,8 +2,12 @@ import ./geometry { Bounds, Point, Side }
 
 // A set of cells within a box.
 pub type CellSet { pub readonly bounds: Bounds, flags: List<Bool> }
+  claim @flags.size == @bounds.columns * @bounds.rows * @bounds.layers
 
 pub fn CellSet.new(bounds: Bounds) -> CellSet {
+  claim result.bounds == bounds
+  claim every point: Point { not result.has(point) }
+
   CellSet { bounds, flags: List.filled(bounds.volume(), false) }
 }
 
@@ -15,18 +19,27 @@ pub fn CellSet.count(self) -> Int { @flags.count(flag => flag) }
 
 pub fn CellSet.add(edit self, point: Point) {
   require @bounds.has(point)
+  claim @bounds == old @bounds
+  claim every other: Point { @has(other) == ((old self).has(other) or other == point) }
 
   @flags[index_of(@bounds, point)] = true
 }
 
 pub fn CellSet.remove(edit self, point: Point) {
   require @bounds.has(point)
+  claim @bounds == old @bounds
+  claim every other: Point { @has(other) == ((old self).has(other) and other != point) }
 
   @flags[index_of(@bounds, point)] = false
 }
 
 // Returns the box's other cells.
 pub fn CellSet.complement(self) -> CellSet {
+  claim result.bounds == @bounds
+  claim every point: Point {
+    result.has(point) == (@bounds.has(point) and not @has(point))
+  }
+
   CellSet { bounds: @bounds, flags: @flags.map(flag => not flag) }
 }
 
@@ -76,6 +89,12 @@ fn CellSet.move_to(edit self, edit reached: List<Point>, point: Point) {
 }
 
 fn index_of(bounds: Bounds, point: Point) -> Int {
+  proved require bounds.has(point)
+  claim 0 <= result < bounds.columns * bounds.rows * bounds.layers
+  claim point_at(bounds, result) == point
+
+  proof index_splits(point.layer, point.row, bounds.rows)
+  proof index_splits(point.layer * bounds.rows + point.row, point.column, bounds.columns)
   (point.layer * bounds.rows + point.row) * bounds.columns + point.column
 }
 

@@ -30,15 +30,32 @@ pub fn Hole.reversed(self) -> Hole {
   Hole { inlet: @outlet(), toward: @toward.opposite(), length: @length }
 }
 
+pub fn cubes_of(holes: [Hole]) -> List<Point> { holes.flat_map(hole => hole.cubes()) }
+
 // Returns the model with these holes in it. This checks the rules for itself, and takes nothing on
 // trust from whatever chose the holes.
 pub fn drill(model: Model, holes: [Hole]) -> Model {
+  // Every visible cube is still there.
+  claim every point: Point {
+    if model.at(point) is :visible { result.at(point) is :visible }
+  }
+
+  // The holes' cubes are gone, and nothing else has changed.
+  claim result.bounds() == model.bounds()
+  claim every point: Point {
+    result.at(point) == if cubes_of(holes).has(point) { :empty } else { model.at(point) }
+  }
+
+  cut = cubes_of(holes)
   var drilled = model
-  for hole in holes {
-    for cube in hole.cubes() {
-      if drilled.at(cube) is not :hidden { panic("a hole passes only through hidden cubes") }
-      drilled.remove_cube(cube)
+  for index, cube in cut {
+    invariant drilled.bounds() == model.bounds() and drilled.visible == model.visible
+    invariant every point: Point {
+      drilled.cubes.has(point) == (model.cubes.has(point) and not cut[..index].has(point))
     }
+
+    if drilled.at(cube) is not :hidden { panic("a hole passes only through hidden cubes") }
+    drilled.remove_cube(cube)
   }
 
   if not pieces.are_whole(model.cubes, drilled.cubes) { panic("no hole splits the model") }

@@ -9,6 +9,11 @@ pub table Cell | symbol: u8 {
 }
 
 pub type Model { pub readonly cubes: CellSet, pub readonly visible: CellSet }
+  claim @visible.bounds == @cubes.bounds
+  // A visible cube is never removed.
+  claim every point: Point {
+    if @visible.has(point) { @cubes.has(point) }
+  }
 
 // Returns a model with no cubes yet.
 pub fn Model.new(bounds: Bounds) -> Model {
@@ -31,6 +36,10 @@ pub fn Model.add_cube(edit self, point: Point, is_visible: Bool) {
 
 pub fn Model.remove_cube(edit self, point: Point) {
   require @at(point) is :hidden
+  claim @bounds() == (old self).bounds() and @visible == old @visible
+  claim every other: Point {
+    @cubes.has(other) == ((old @cubes).has(other) and other != point)
+  }
 
   @cubes.remove(point)
 }
