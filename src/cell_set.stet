@@ -1,4 +1,4 @@
-import ./geometry { Bounds, Point, Side }
+import ./geometry { Bounds, Point, Side, is_step }
 
 // A set of cells within a box.
 pub type CellSet { pub readonly bounds: Bounds, flags: List<Bool> }
@@ -45,8 +45,14 @@ pub fn CellSet.complement(self) -> CellSet {
 
 // Returns the cells that pass the test, in the order of the model's file.
 pub fn CellSet.filter(self, is_wanted: fn(Point) -> Bool) -> List<Point> {
+  claim every point: Point { result.has(point) == (@has(point) and is_wanted(point)) }
+
   var wanted = List<Point>()
   for index, flag in @flags {
+    invariant every point: Point {
+      wanted.has(point) == (@has(point) and index_of(@bounds, point) < index and is_wanted(point))
+    }
+
     if not flag { continue }
     point = point_at(@bounds, index)
     if is_wanted(point) { wanted.push(point) }
@@ -58,17 +64,75 @@ pub fn CellSet.filter(self, is_wanted: fn(Point) -> Bool) -> List<Point> {
 // Removes the cells that can be reached from the starts, by steps toward these sides that stay
 // within the set, and returns them.
 pub fn CellSet.remove_reachable(edit self, starts: [Point], sides: [Side]) -> List<Point> {
+  claim is_split(old self, self, result)
+
+  // Nothing that can be reached is left.
+  claim every start in starts { not @has(start) }
+  claim every point in result { is_cut_off(self, point, sides) }
+
+  // Nothing else is removed.
+  claim is_trail(result, starts, sides)
+
   var reached = List<Point>()
-  for start in starts { @move_to(edit reached, start) }
+  for index, start in starts {
+    invariant is_split(old self, self, reached)
+    invariant every earlier in starts[..index] { not @has(earlier) }
+    invariant every point in reached { starts.has(point) }
+
+    @move_to(edit reached, start)
+  }
 
   var done = 0
   while done < reached.size {
+    invariant 0 <= done <= reached.size
+    invariant is_split(old self, self, reached)
+    invariant every start in starts { not @has(start) }
+    invariant every i in 0..done { is_cut_off(self, reached[i], sides) }
+    invariant is_trail(reached, starts, sides)
+
     point = reached[done]
-    for side in sides { @move_to(edit reached, point.step(side)) }
+    for index, side in sides {
+      invariant done < reached.size and reached[done] == point
+      invariant is_split(old self, self, reached)
+      invariant every start in starts { not @has(start) }
+      invariant every i in 0..done { is_cut_off(self, reached[i], sides) }
+      invariant is_cut_off(self, point, sides[..index])
+      invariant is_trail(reached, starts, sides)
+
+      @move_to(edit reached, point.step(side))
+    }
+
     done += 1
   }
 
   reached
+}
+
+// The cells of `whole` are shared between `kept` and `removed`.
+pub spec fn is_split(whole: CellSet, kept: CellSet, removed: [Point]) -> Bool {
+  kept.bounds == whole.bounds
+    and every point in removed { whole.has(point) }
+    and every point: Point {
+      kept.has(point) == (whole.has(point) and not removed.has(point))
+    }
+}
+
+// No step from the point toward one of these sides leads into the set.
+pub spec fn is_cut_off(cells: CellSet, point: Point, sides: [Side]) -> Bool {
+  every side in sides {
+    every next: Point {
+      if is_step(point, side, next) { not cells.has(next) }
+    }
+  }
+}
+
+// Each point is a start, or one step from an earlier point.
+pub spec fn is_trail(points: [Point], starts: [Point], sides: [Side]) -> Bool {
+  every i in 0..points.size {
+    starts.has(points[i]) or any j in 0..i {
+      any side in sides { is_step(points[j], side, points[i]) }
+    }
+  }
 }
 
 // Splits the set into groups whose cells are joined by their faces, and visits each group.
@@ -99,6 +163,10 @@ fn index_of(bounds: Bounds, point: Point) -> Int {
 }
 
 fn point_at(bounds: Bounds, index: Int) -> Point {
+  proved require 0 <= index < bounds.columns * bounds.rows * bounds.layers
+  claim bounds.has(result)
+  claim (result.layer * bounds.rows + result.row) * bounds.columns + result.column == index
+
   line = index / bounds.columns
   Point { column: index % bounds.columns, row: line % bounds.rows, layer: line / bounds.rows }
 }

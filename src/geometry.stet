@@ -35,6 +35,12 @@ pub fn Point.step(self, side: Side, steps: Int = 1) -> Point {
   }
 }
 
+pub spec fn is_step(from: Point, side: Side, to: Point) -> Bool {
+  to.column == from.column + side.columns
+    and to.row == from.row + side.rows
+    and to.layer == from.layer + side.layers
+}
+
 // Returns a number that's greater for cells that are higher, when the side `down` faces down.
 pub fn Point.height(self, down: Side) -> Int {
   -(@column * down.columns + @row * down.rows + @layer * down.layers)
