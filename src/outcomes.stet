@@ -1,7 +1,7 @@
 // Works out what would happen in each orientation, and picks the best.
 import ./cell_set { CellSet }
 import ./drainage
-import ./geometry { Side }
+import ./geometry { Point, Side }
 import ./holes { Hole }
 import ./model { Model }
 import ./planner
@@ -29,8 +29,22 @@ pub type Outcome {
   pub readonly holes: List<Hole>,
   pub readonly after: Survey,
 }
+  claim drainage.holds_the_trapped_cells(@before.trapped, @before.model, @down)
+  // What's left is counted on the model that has exactly these holes.
+  claim drainage.holds_the_trapped_cells(@after.trapped, @after.model, @down)
+  claim @after.model.bounds() == @before.model.bounds()
+  claim every point: Point {
+    @after.model.at(point)
+      == if holes.cubes_of(@holes).has(point) { :empty } else { @before.model.at(point) }
+  }
+  // No visible cube is cut.
+  claim every point: Point {
+    if @before.model.at(point) is :visible { @after.model.at(point) is :visible }
+  }
 
 pub fn Outcome.new(model: Model, down: Side, max_length: Int?) -> Outcome {
+  claim result.down == down and result.before.model == model
+
   planned = planner.plan(model, down, max_length)
 
   // The drilled model is surveyed afresh, so no figure comes from the planner's own bookkeeping.
