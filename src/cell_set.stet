@@ -74,21 +74,16 @@ pub fn CellSet.remove_reachable(edit self, starts: [Point], sides: [Side]) -> Li
   claim is_trail(result, starts, sides)
 
   var reached = List<Point>()
-  for index, start in starts {
+  for start in starts {
     invariant is_split(old self, self, reached)
-    invariant every earlier in starts[..index] { not @has(earlier) }
-    invariant every point in reached { starts.has(point) }
 
     @move_to(edit reached, start)
   }
 
   var done = 0
   while done < reached.size {
-    invariant 0 <= done <= reached.size
-    invariant is_split(old self, self, reached)
-    invariant every start in starts { not @has(start) }
+    // The cells before `done` have no neighbor left to reach. The rest are the queue.
     invariant every i in 0..done { is_cut_off(self, reached[i], sides) }
-    invariant is_trail(reached, starts, sides)
 
     point = reached[done]
     for index, side in sides {
@@ -97,7 +92,6 @@ pub fn CellSet.remove_reachable(edit self, starts: [Point], sides: [Side]) -> Li
       invariant every start in starts { not @has(start) }
       invariant every i in 0..done { is_cut_off(self, reached[i], sides) }
       invariant is_cut_off(self, point, sides[..index])
-      invariant is_trail(reached, starts, sides)
 
       @move_to(edit reached, point.step(side))
     }
@@ -157,8 +151,6 @@ fn index_of(bounds: Bounds, point: Point) -> Int {
   claim 0 <= result < bounds.columns * bounds.rows * bounds.layers
   claim point_at(bounds, result) == point
 
-  proof index_splits(point.layer, point.row, bounds.rows)
-  proof index_splits(point.layer * bounds.rows + point.row, point.column, bounds.columns)
   (point.layer * bounds.rows + point.row) * bounds.columns + point.column
 }
 

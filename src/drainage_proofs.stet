@@ -38,8 +38,6 @@ proof fn flood_is_exact(
   trail_drains(model, down, outlets, sources, drained, drained.size)
   prove every point: Point {
     if not model.bounds().has(point) { can_drain(model, down, point) }
-  } by {
-    drains_in(model, down, point, Moves { count: 0 })
   }
 
   prove every point: Point {
@@ -52,9 +50,6 @@ proof fn flood_is_exact(
     side = side_toward(point, next)
     move_is_step(point, next, down)
     prove sources.has(side.opposite()) and point.step(side) == next
-    prove not outlets.has(point)
-    prove empty.bounds.has(next)
-    prove not drained.has(next)
   }
 
   watertight_cells_stay(trapped, model, down)

@@ -49,7 +49,6 @@ pub fn drill(model: Model, holes: [Hole]) -> Model {
   cut = cubes_of(holes)
   var drilled = model
   for index, cube in cut {
-    invariant drilled.bounds() == model.bounds() and drilled.visible == model.visible
     invariant every point: Point {
       drilled.cubes.has(point) == (model.cubes.has(point) and not cut[..index].has(point))
     }
