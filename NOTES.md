@@ -17,3 +17,18 @@
 4. No hole splits my model in two.
 5. The volume that's reported after drilling is what's really trapped in the model with those holes.
 6. Liquid is left inside only if no further allowed hole leads from it to a place that drains.
+
+## Other rules
+- Everything outside the model's box is open air, below it too, as if it stood on supports.
+- A cell that has any way out counts as drained. Surface tension and air pressure are ignored.
+- A hole is straight and one cube wide. It leads sideways or downward from a trapped cell, through
+  the whole wall, to a cell that drains. That may be in a pocket that an earlier hole drained.
+- The lowest resin is drained first, even where a hole higher up would be shorter. Within a level
+  the shortest hole wins, and then one that points down.
+- If the lowest resin in a pocket can't be reached, a hole higher up drains as much as it can.
+- Only cubes that share a face hold together. A model may start in several pieces, and no hole
+  splits one or removes one whole. That holds after each hole, if they're made in the listed order.
+- Orientations that tie on resin left and on holes are ranked by cubes cut, then by resin trapped
+  before drilling, and then by their order in the table.
+- Slices leave out the layers that have no resin and no hole.
+- A line with only a comment doesn't start a new layer. Spaces may end a row, but not begin one.

@@ -112,3 +112,18 @@ test "a wrong command line exits with 2" with scenarios {
     }
   })
 }
+
+const knob: [u8] = embed "../examples/knob.txt"
+
+test "the example knob is drained through its foot, and drawn in slices" with scenarios {
+  with_tool(() => {
+    report = run_command("-", input: knob).stdout
+    expect report.contains(
+      "bottom            1     0       22      1          2              0  best"
+    )
+    expect report.contains(
+      "Cut 2 cubes from layer 2, row 3, column 4, toward the bottom (downward)."
+    )
+    expect report.contains("  V~~~~~V   V.....V\n")
+  })
+}
