@@ -90,7 +90,7 @@ fn describe_remains(outcome: Outcome, max_length: Int?) -> Text {
   }
 
   "{opening} {volume.with_noun("cell")} of resin:\n{list_pockets(outcome.after.pockets)}"
-    + "Any straight hole from there to a place that drains would\n{obstacles}.\n"
+    + "Any straight hole sideways or down from there to a place that drains would\n{obstacles}.\n"
 }
 
 fn list_pockets(found: [Pocket]) -> Text {
