@@ -106,6 +106,12 @@ pub fn Shape.draining_cuts(self, down: Side) -> List<Cut> {
   cuts
 }
 
+// The lowest cut should be made first, then the shortest, and then one that points down.
+pub fn Cut.priority(self, down: Side) -> (Int, Int, Bool) {
+  level = height(@inlet, down)
+  (level, @cubes.size, height(@cubes[0], down) == level)
+}
+
 // Returns whether each piece would still be there, and in one part.
 pub fn Shape.stays_whole(self, cut: [Point]) -> Bool {
   groups(@cubes).all(piece => groups(piece.difference(Set.of(cut))).size == 1)

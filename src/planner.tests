@@ -1,4 +1,4 @@
-import ./plain { Cut }
+import ./plain { Cut, Shape }
 import ./samples { at, draw, random_model }
 
 test "a chamber gets one hole, and it's in the floor if no wall is thinner" {
@@ -54,31 +54,55 @@ test "the shortest hole is passed over if a part hangs from its cube" {
   expect plan(model, :bottom, none) == [Hole { inlet: at(1, 1, 1), toward: :right, length: 2 }]
 }
 
+test "a key's five chambers get one hole each, in the floor, whichever side is down" {
+  wall = "################"
+  hollow = "#..#..#..#..#..#"
+  key = draw([
+    "{wall} {wall} {wall} {wall}",
+    "{wall} {hollow} {hollow} {wall}",
+    "{wall} {hollow} {hollow} {wall}",
+    "{wall} {wall} {wall} {wall}",
+  ])
+  down = each(Side.all)
+  expect plan(key, down, none).map(hole => (hole.toward, hole.length)) == List.filled(5, (down, 1))
+}
+
 // Replays a plan on the plain version, which finds every hole that's allowed at each step.
 fn check_plan(model: Model, down: Side, max_length: Int?) {
   var shape = plain.shape_of(model)
   for hole in plan(model, down, max_length) {
-    cubes = hole.cubes()
-    expect shape.draining_cuts(down).has(Cut { inlet: hole.inlet, cubes })
-    expect cubes.size <= (max_length else cubes.size)
-    expect shape.stays_whole(cubes)
-    shape = shape.without(cubes)
+    made = Cut { inlet: hole.inlet, cubes: hole.cubes() }
+    cuts = shape.draining_cuts(down)
+    expect cuts.has(made) and is_allowed(shape, made, max_length)
+    for better in cuts.filter(cut => cut.priority(down) < made.priority(down)) {
+      expect not is_allowed(shape, better, max_length)
+    }
+
+    shape = shape.without(made.cubes)
     expect not shape.trapped(down).has(hole.inlet)
   }
 
-  for cut in shape.draining_cuts(down) {
-    expect cut.cubes.size > (max_length else cut.cubes.size) or not shape.stays_whole(cut.cubes)
-  }
+  for cut in shape.draining_cuts(down) { expect not is_allowed(shape, cut, max_length) }
+}
+
+fn is_allowed(shape: Shape, cut: Cut, max_length: Int?) -> Bool {
+  cut.cubes.size <= (max_length else cut.cubes.size) and shape.stays_whole(cut.cubes)
 }
 
 type ShortLimit = Int where 1 <= it <= 3
 
-test "each hole is allowed and drains its inlet, and no allowed hole is left" (
+test "each hole is the best that's allowed and drains its inlet, and no allowed hole is left" (
   seed: u64,
   down: Side,
   max_length: ShortLimit?,
 ) {
   check_plan(random_model(seed), down, max_length)
+}
+
+// A quick run may draw only a few models for the test above, and those may need no holes.
+test "the same holds for many models, with each side down" {
+  down = each(Side.all)
+  for seed in 0..40 { check_plan(random_model(u64(seed)), down, none) }
 }
 
 test "a hole that's refused at first is made once another has made it safe" {
