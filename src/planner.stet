@@ -5,7 +5,7 @@
 // level, it takes the shortest hole from a trapped cell to one that drains, again and again.
 import ./cell_set { CellSet }
 import ./drainage
-import ./geometry { Side }
+import ./geometry { Point, Side }
 import ./holes { Hole }
 import ./model { Model }
 import ./pieces
@@ -17,6 +17,8 @@ type Planner {
   down: Side,
   max_length: Int?,
   candidates: Heap<Hole> = Heap(),
+  // The holes that would have split the model, listed under each of their cubes.
+  refused: Map<Point, List<Hole>> = Map(),
   chosen: List<Hole> = [],
 }
 
@@ -24,8 +26,7 @@ type Planner {
 pub fn plan(model: Model, down: Side, max_length: Int?) -> List<Hole> {
   var planner = Planner { model, trapped: drainage.trapped_cells(model, down), down, max_length }
 
-  // A hole that would have cut a part loose may be safe once another hole has removed that part,
-  // so go on until a whole round adds nothing.
+  // A round starts by looking at every wall, so one that adds nothing shows that no hole is left.
   loop {
     count = planner.chosen.size
     planner.run_round()
@@ -46,7 +47,8 @@ fn Planner.run_round(edit self) {
     // Since it was offered, another hole may have drained its inlet or crossed its path.
     is_current =
       @trapped.has(hole.inlet) and holes.through_wall(@model, hole.inlet, hole.toward) == hole
-    if is_current and pieces.survives_cut(@model.cubes, hole.cubes()) { @choose(hole) }
+    if not is_current { continue }
+    if pieces.survives_cut(@model.cubes, hole.cubes()) { @choose(hole) } else { @refuse(hole) }
   }
 }
 
@@ -73,6 +75,24 @@ fn Planner.choose(edit self, hole: Hole) {
     for side in sources {
       if holes.through_wall(@model, outlet, side) is some(hole_back) {
         @offer(hole_back.reversed())
+      }
+    }
+  }
+
+  @reconsider_beside(cubes)
+}
+
+fn Planner.refuse(edit self, hole: Hole) {
+  for cube in hole.cubes() { @refused.get_or_insert(cube, []).push_unique(hole) }
+}
+
+// A hole that would have cut a part loose is safe once other holes have removed that part. The last
+// of them takes a cube that's next to it.
+fn Planner.reconsider_beside(edit self, cut: [Point]) {
+  for cube in cut {
+    for side in Side.all {
+      if @refused.swap_remove(cube.step(side)) is some(waiting) {
+        for hole in waiting { @offer(hole) }
       }
     }
   }

@@ -54,6 +54,15 @@ test "the shortest hole is passed over if a part hangs from its cube" {
   expect plan(model, :bottom, none) == [Hole { inlet: at(1, 1, 1), toward: :right, length: 2 }]
 }
 
+test "a low hole is made as soon as it's safe, which saves a hole higher up" {
+  // The lowest hole would cut loose the cube above it, until another hole has removed that cube.
+  model = draw(["VVVVV VVVVV VVVV. VVV..", "VVVVV V...# V.V.# #.V..", "VVVVV VVVVV VVVV. VVV.."])
+  expect plan(model, :bottom, none) == [
+    Hole { inlet: at(3, 1, 2), toward: :right, length: 1 },
+    Hole { inlet: at(3, 1, 1), toward: :right, length: 1 },
+  ]
+}
+
 test "a key's five chambers get one hole each, in the floor, whichever side is down" {
   wall = "################"
   hollow = "#..#..#..#..#..#"
@@ -106,7 +115,12 @@ test "the same holds for many models, with each side down" {
 }
 
 test "a hole that's refused at first is made once another has made it safe" {
-  // A search found these models, in which one round isn't enough.
+  // A search found these models.
   check_plan(random_model(1173), :right, none)
   check_plan(random_model(13549), :top, none)
+
+  // In these, it has to come before a hole that's higher up.
+  check_plan(random_model(5434), :bottom, none)
+  check_plan(random_model(20226), :front, none)
+  check_plan(random_model(29445), :right, none)
 }
