@@ -56,13 +56,31 @@ pub fn Outcome.cubes_cut(self) -> Int { @holes.sum(hole => hole.length) }
 
 // Returns an outcome for each side, in the order of `Side.all`.
 pub fn compare(model: Model, max_length: Int?) -> List<Outcome> {
+  claim result.size == Side.all.size
+  claim every index, outcome in result {
+    outcome.down == Side.all[index] and outcome.before.model == model
+  }
+
   Side.all.map(down => Outcome(model, down, max_length))
 }
 
-// Prefers less liquid left, then fewer holes, fewer cubes cut, and less liquid to drain. A tie goes
-// to the earlier outcome.
 pub fn best(outcomes: [Outcome]) -> read Outcome {
+  // None is better, and a tie goes to the earlier outcome.
+  claim every other in outcomes { not is_better(other, result) }
+  claim any index, outcome in outcomes {
+    outcome == result and every earlier in outcomes[..index] { is_better(result, earlier) }
+  }
+
   outcomes.min_by(outcome => {
     (outcome.after.volume(), outcome.holes.size, outcome.cubes_cut(), outcome.before.volume())
   }) else panic("there's an outcome for each side")
+}
+
+// Less liquid left is better, then fewer holes, fewer cubes cut, and less liquid to drain.
+pub spec fn is_better(a: Outcome, b: Outcome) -> Bool {
+  if a.after.volume() != b.after.volume() { return a.after.volume() < b.after.volume() }
+  if a.holes.size != b.holes.size { return a.holes.size < b.holes.size }
+  (cut_by_a, cut_by_b) = (a.holes.sum(hole => hole.length), b.holes.sum(hole => hole.length))
+  if cut_by_a != cut_by_b { return cut_by_a < cut_by_b }
+  a.before.volume() < b.before.volume()
 }

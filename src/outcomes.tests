@@ -14,6 +14,16 @@ test "a chamber is turned so that its one hidden cube can drain all of it" {
   expect best_side(["VVV VVV VVV VVV", "VVV V.V V.V V#V", "VVV VVV VVV VVV"]) == :top
 }
 
+test "of the sides that need as many holes, the one that cuts the fewest cubes wins" {
+  // The chamber's floor is two cubes thick, and its ceiling only one.
+  expect best_side(["VVV VVV VVV VVV", "V#V V#V V.V V#V", "VVV VVV VVV VVV"]) == :top
+}
+
+test "of the sides that cut as many cubes, the one that traps the least before drilling wins" {
+  // The chamber's hole also drains the cup above it, which only fills when the bottom is down.
+  expect best_side(["VVVV VVVV VVVV", "VVVV V.#. VV.V", "VVVV VVVV VVVV"]) == :top
+}
+
 test "the volumes are those that the plain version counts, before and after drilling" (
   seed: u64,
   down: Side,
@@ -32,11 +42,20 @@ test "the volumes are those that the plain version counts, before and after dril
   expect shape.trapped(down).has_all(drilled.trapped(down))
 }
 
-test "no side leaves less liquid than the best one, or as little with fewer holes" (seed: u64) {
-  outcomes = compare(random_model(seed), none)
-  chosen = best(outcomes)
+test "the best side is the first of those that the plain version's figures rank highest" (
+  seed: u64,
+) {
+  model = random_model(seed)
+  shape = plain.shape_of(model)
+  outcomes = compare(model, none)
   expect outcomes.map(outcome => outcome.down) == Side.all
-  for other in outcomes {
-    expect (chosen.after.volume(), chosen.holes.size) <= (other.after.volume(), other.holes.size)
-  }
+
+  figures = outcomes.map(outcome => {
+    cut = holes.cubes_of(outcome.holes)
+    left = shape.without(cut).trapped(outcome.down).size
+    (left, outcome.holes.size, cut.size, shape.trapped(outcome.down).size, Int(outcome.down))
+  })
+
+  chosen = figures[Int(best(outcomes).down)]
+  expect figures.all(other => chosen <= other)
 }
