@@ -1,5 +1,5 @@
 import ./plain { Cut, Shape }
-import ./samples { at, draw, random_model }
+import ./samples { ShortLimit, at, draw, random_model }
 
 test "a chamber gets one hole, and it's in the floor if no wall is thinner" {
   model = draw(["#### #### #### ####", "#### #..# #..# ####", "#### #### #### ####"])
@@ -97,8 +97,6 @@ fn check_plan(model: Model, down: Side, max_length: Int?) {
 fn is_allowed(shape: Shape, cut: Cut, max_length: Int?) -> Bool {
   cut.cubes.size <= (max_length else cut.cubes.size) and shape.stays_whole(cut.cubes)
 }
-
-type ShortLimit = Int where 1 <= it <= 3
 
 test "each hole is the best that's allowed and drains its inlet, and no allowed hole is left" (
   seed: u64,

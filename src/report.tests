@@ -1,21 +1,27 @@
-import ./plain
-import ./samples { at, random_model }
+import ./plain { Shape }
+import ./samples { ShortLimit, at, draw, random_model }
 
 // Returns the numbers in a line, in order.
 fn numbers(line: Str) -> List<Int> {
   line.words().filter_map(word => word.trim_chars(ascii_set(".,")).to_int())
 }
 
+// Returns the direction that a line of the list of holes gives.
+fn direction(line: Str) -> Side {
+  Side.all.first_where(side => line.contains("toward the {side.name} "))
+    else panic("a hole has a direction")
+}
+
+fn next_toward(point: Point, side: Side) -> Point {
+  plain.neighbors(point).min_by(next => plain.height(next, side)) else panic("a cell has neighbors")
+}
+
 // Returns the cubes that a user would cut, on reading a line of the list of holes.
 fn cubes_to_cut(line: Str) -> List<Point> {
   [_, length, layer, row, column] = numbers(line) else panic("a hole has five numbers")
-  first = at(column - 1, row - 1, layer - 1)
-  side = Side.all.first_where(side => line.contains("toward the {side.name} "))
-    else panic("a hole has a direction")
-  var cubes: List<Point> = [first]
+  var cubes: List<Point> = [at(column - 1, row - 1, layer - 1)]
   while cubes.size < length {
-    next = plain.neighbors(cubes[cubes.size - 1]).min_by(point => plain.height(point, side))
-    cubes.push(next else panic("a cell has neighbors"))
+    cubes.push(next_toward(cubes[cubes.size - 1], direction(line)))
   }
 
   cubes
@@ -27,23 +33,93 @@ fn volume_after(report: Str, words: Str) -> Int {
   numbers(line).sum()
 }
 
-test "a user who follows the printed holes does no harm, and gets the printed volume" (
+// Returns the lines that list the pockets, below the line that starts with these words.
+fn pockets_after(report: Str, words: Str) -> List<Str> {
+  lines = report.lines()
+  start = lines.find_where(line => line.starts_with(words)) else panic("a line is missing")
+  below = lines[start + 1..]
+  copy below[..below.find_where(line => not line.starts_with("  A ")) else below.size]
+}
+
+// Checks a volume, and the pockets that are listed below it.
+fn check_resin(report: Str, words: Str, shape: Shape, down: Side) {
+  expect volume_after(report, words) == shape.trapped(down).size
+  var unlisted = plain.groups(shape.trapped(down))
+  for line in pockets_after(report, words) {
+    [volume, layer, row, column] = numbers(line) else panic("a pocket has four numbers")
+    lowest = at(column - 1, row - 1, layer - 1)
+    index = unlisted.find_where(group => group.has(lowest)) else panic("there's no such pocket")
+    group = unlisted.remove(index)
+    expect volume == group.size
+    expect line.starts_with(if shape.chambers().has(group) { "  A sealed" } else { "  A cup" })
+    expect group.all(cell => plain.height(cell, down) >= plain.height(lowest, down))
+  }
+
+  expect unlisted.is_empty()
+}
+
+// Follows the report as a user would, on the plain version, and checks all that it says.
+fn check_report(model: Model, down: Side, max_length: Int?) {
+  report = write(model, down, max_length)
+  before = plain.shape_of(model)
+  check_resin(report, "Printed with its {down.name} down", before, down)
+
+  var shape = before
+  hole_lines = report.lines().filter(line => line.contains(". Cut "))
+  for index, line in hole_lines {
+    cubes = cubes_to_cut(line)
+    expect numbers(line)[0] == index + 1 and cubes.size <= (max_length else cubes.size)
+    expect cubes.all(cube => shape.cubes.has(cube) and not shape.visible.has(cube))
+    expect shape.stays_whole(cubes)
+    rise = plain.height(next_toward(cubes[0], direction(line)), down) - plain.height(cubes[0], down)
+    expect (rise, line.words().last()) is (-1, some("(downward).")) | (0, some("(sideways)."))
+    shape = shape.without(cubes)
+  }
+
+  trapped = before.trapped(down)
+  if not trapped.is_empty() { check_resin(report, "Recounted", shape, down) }
+
+  chambers = before.chambers().size
+  cups = plain.groups(trapped).size - chambers
+  cut = before.cubes.size - shape.cubes.size
+  row = report.lines().first_where(line => line.starts_with(down.name))
+    else panic("a side has a row")
+  expect numbers(row)
+    == [chambers, cups, trapped.size, hole_lines.size, cut, shape.trapped(down).size]
+}
+
+test "a user who follows the printed holes does no harm, and gets the printed figures" (
+  seed: u64,
+  down: Side,
+  max_length: ShortLimit?,
+) {
+  check_report(random_model(seed), down, max_length)
+}
+
+test "the same holds for many models, with each side down" {
+  down = each(Side.all)
+  for seed in 0..10 { check_report(random_model(u64(seed)), down, none) }
+}
+
+test "a hole is called downward or sideways by how the model stands on the printer" {
+  bead = draw(["VVV VVV VVV", "VVV V.# VVV", "VVV VVV VVV"])
+  expect write(bead, :right, none).contains("toward the right (downward).")
+  expect write(bead, each(:bottom, :top, :front, :back), none)
+    .contains("toward the right (sideways).")
+  expect write(bead, :left, none).contains("No hole can be made.")
+}
+
+test "the table is the same for any side down, and marks the side whose plan is the default" (
   seed: u64,
   down: Side,
 ) {
   model = random_model(seed)
-  report = write(model, down, none)
-  var shape = plain.shape_of(model)
-  trapped = shape.trapped(down).size
-  expect volume_after(report, "Printed with its {down.name} down") == trapped
-  if trapped == 0 { return }
+  report = write(model, none, none)
+  expect report.lines()[..9] == write(model, down, none).lines()[..9]
+  marked = Side.all.filter(side => {
+    report.lines().any(line => line.starts_with(side.name) and line.ends_with(" best"))
+  })
 
-  for line in report.lines().filter(line => line.contains(". Cut ")) {
-    cubes = cubes_to_cut(line)
-    expect cubes.all(cube => shape.cubes.has(cube) and not shape.visible.has(cube))
-    expect shape.stays_whole(cubes)
-    shape = shape.without(cubes)
-  }
-
-  expect volume_after(report, "Recounted") == shape.trapped(down).size
+  expect marked == [outcomes.best(outcomes.compare(model, none)).down]
+  expect report == write(model, marked[0], none)
 }

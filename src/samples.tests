@@ -34,3 +34,6 @@ pub fn random_model(seed: u64) -> Model {
 
   model
 }
+
+// A limit on a hole's length that's low enough to matter in a random model.
+pub type ShortLimit = Int where 1 <= it <= 3
