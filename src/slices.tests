@@ -1,4 +1,6 @@
-import ./geometry { Side }
+import ./geometry { Bounds, Side }
+import ./holes
+import ./plain { Shape }
 import ./samples
 
 test "only layers with resin or a hole are drawn, and those that look the same are drawn once" {
@@ -64,6 +66,47 @@ test "the slices show every cell of resin and every cube that's cut" (seed: u64,
 
   expect (before, after) == (outcome.before.volume(), outcome.after.volume())
   expect cut == outcome.cubes_cut()
+}
+
+// Returns a layer's rows as they should be drawn.
+fn plain_rows(shape: Shape, cut: [Point], down: Side, bounds: Bounds, layer: Int) -> List<Text> {
+  wet = shape.without(cut).trapped(down)
+  List.filled_by(bounds.rows, row => {
+    List
+      .filled_by(bounds.columns, column => {
+        point = Point { column, row, layer }
+        if cut.has(point) { return "o" }
+        if wet.has(point) { return "~" }
+        if shape.visible.has(point) { "V" } else if shape.cubes.has(point) { "#" } else { "." }
+      })
+      .join("")
+  })
+}
+
+test "each cell of a slice is drawn in its place in the file" (seed: u64, down: Side) {
+  model = samples.random_model(seed)
+  outcome = Outcome(model, down, none)
+  var drawn = List.filled(model.bounds().layers, List<(Text, Text)>()), first = 0, last = 0
+  for line in draw(outcome).lines()[2..] {
+    match line.words().list() {
+      [] | ["before", "after"] => {}
+      ["Layer", only] => (first, last) = (number(only), number(only))
+      ["Layers", from, "to", to] => (first, last) = (number(from), number(to))
+      [left, right] => for edit rows in drawn[first - 1..last] { rows.push((left, right)) }
+      else => panic("an unexpected line")
+    }
+  }
+
+  shape = plain.shape_of(model)
+  for layer, rows in drawn {
+    before = plain_rows(shape, [], down, model.bounds(), layer)
+    after = plain_rows(shape, holes.cubes_of(outcome.holes), down, model.bounds(), layer)
+    if before.any(row => row.has('~')) or after.any(row => row.has('o')) {
+      expect rows.map(row => row.0) == before and rows.map(row => row.1) == after
+    } else {
+      expect rows.is_empty()
+    }
+  }
 }
 
 fn number(text: Str) -> Int { text.to_int() else panic("a layer's number") }
