@@ -1,3 +1,5 @@
+import random
+
 test "layers are read from the bottom up, and rows from the back" {
   model = parse("#..\n...\n\n...\n..V\n")
   expect model.bounds() == Bounds { columns: 3, rows: 2, layers: 2 }
@@ -32,4 +34,68 @@ test "any drawing is refused, or read with every one of its cubes" (pieces: List
   model = parse(pieces.map(piece => piece.text).join("")) catch _ { return }
   expect model.cubes.count() == pieces.count(piece => piece is :hidden | :visible)
   expect model.visible.count() == pieces.count(piece => piece is :visible)
+}
+
+// Returns the model's symbols, by layer and then by row.
+fn rows_of(model: Model) -> List<List<Text>> {
+  bounds = model.bounds()
+  List.filled_by(bounds.layers, layer => List.filled_by(bounds.rows, row => {
+    List
+      .filled_by(bounds.columns, column => match model.at(Point { column, row, layer }) {
+        :hidden => "#"
+        :visible => "V"
+        :empty => "."
+      })
+      .join("")
+  }))
+}
+
+// Splits a drawing that has no comments into layers, or returns none if they don't make up a box.
+fn plain_layers(drawing: Str) -> List<List<Text>>? {
+  lines: List<Text> = drawing.lines().map(line => "{line.trim_end()}")
+  layers = lines.split_where(line => line.is_empty()).filter(rows => not rows.is_empty())
+  first = try layers.first()
+  is_box = layers.all(rows => {
+    rows.size == first.size and rows.all(row => row.size == first[0].size and not row.has(' '))
+  })
+
+  if is_box { layers.map(rows => copy rows) } else { none }
+}
+
+test "a drawing is read if it's a box, with each cell in its place, and is otherwise refused" (
+  pieces: List<Piece>,
+) {
+  drawing = pieces.map(piece => piece.text).join("")
+  if plain_layers(drawing) is some(layers) {
+    expect rows_of(parse(drawing)) == layers
+  } else {
+    expect parse(drawing) fails _
+  }
+}
+
+type Extent = Int where 1 <= it <= 7
+
+// Few of the drawings above are boxes with more than one row or layer.
+test "every cell of a box lands in its place, whatever comments and spaces are around it" (
+  columns: Extent,
+  rows: Extent,
+  layers: Extent,
+  seed: u64,
+) {
+  var rng = random.new(seed)
+  drawn = List.filled_by(layers, _ => List.filled_by(rows, _ => {
+    List.filled_by(columns, _ => ["#", "V", "."][rng.below(3)]).join("")
+  }))
+
+  var file: Text = ["", "\u{FEFF}", "\n", "; #V.\n\n"][rng.below(4)]
+  for layer in drawn {
+    for row in layer {
+      file.add(row + ["\n", "\r\n", " \t\n", ";V\n", " ; #; #\n", "\n ; ..\n"][rng.below(6)])
+    }
+
+    file.add(["\n", "\r\n", " \n\n", "\n; ##\n"][rng.below(4)])
+  }
+
+  expect rows_of(parse(file)) == drawn
+  expect rows_of(parse(file.trim_end())) == drawn
 }
