@@ -8,8 +8,17 @@ pub data Hole { inlet: Point, toward: Side, length: Int }
 // Returns the hole that leads from this cell to the next empty one, or none if there's no wall on
 // that side, or if the hole would meet a visible cube.
 pub fn through_wall(model: Model, inlet: Point, toward: Side) -> Hole? {
+  claim if result is some(hole) {
+    hole.inlet == inlet and hole.toward == toward and crosses_wall(model, hole)
+  }
+
   var point = inlet.step(toward), length = 0
   while model.at(point) is :hidden {
+    invariant length >= 0 and steps_to(inlet, toward, point) == length + 1
+    invariant every other: Point {
+      if 1 <= steps_to(inlet, toward, other) <= length { model.at(other) is :hidden }
+    }
+
     point = point.step(toward)
     length += 1
   }
@@ -19,6 +28,10 @@ pub fn through_wall(model: Model, inlet: Point, toward: Side) -> Hole? {
 
 // Returns the cubes that the hole removes, starting at its inlet.
 pub fn Hole.cubes(self) -> List<Point> {
+  claim result.size == @length
+  claim every index, cube in result { steps_to(@inlet, @toward, cube) == index + 1 }
+  claim every point: Point { result.has(point) == @passes_through(point) }
+
   List.filled_by(@length, index => @inlet.step(@toward, index + 1))
 }
 
@@ -30,33 +43,106 @@ pub fn Hole.reversed(self) -> Hole {
   Hole { inlet: @outlet(), toward: @toward.opposite(), length: @length }
 }
 
-pub fn cubes_of(holes: [Hole]) -> List<Point> { holes.flat_map(hole => hole.cubes()) }
-
-// Returns the model with these holes in it. This checks the rules for itself, and takes nothing on
-// trust from whatever chose the holes.
+// Returns the model with these holes in it. This checks the rules for itself too.
 pub fn drill(model: Model, holes: [Hole]) -> Model {
+  proved require can_be_cut(model, holes)
+
   // Every visible cube is still there.
   claim every point: Point {
     if model.at(point) is :visible { result.at(point) is :visible }
   }
 
-  // The holes' cubes are gone, and nothing else has changed.
-  claim result.bounds() == model.bounds()
-  claim every point: Point {
-    result.at(point) == if cubes_of(holes).has(point) { :empty } else { model.at(point) }
-  }
+  claim is_drilled(result, model, holes)
 
-  cut = cubes_of(holes)
   var drilled = model
-  for index, cube in cut {
-    invariant every point: Point {
-      drilled.cubes.has(point) == (model.cubes.has(point) and not cut[..index].has(point))
-    }
+  for index, hole in holes {
+    invariant is_drilled(drilled, model, holes[..index])
 
-    if drilled.at(cube) is not :hidden { panic("a hole passes only through hidden cubes") }
-    drilled.remove_cube(cube)
+    cut(edit drilled, hole)
   }
 
   if not pieces.are_whole(model.cubes, drilled.cubes) { panic("no hole splits the model") }
   drilled
+}
+
+// Removes a hole's cubes.
+pub fn cut(edit model: Model, hole: Hole) {
+  proved require is_hidden(model, hole)
+  claim is_drilled(model, old model, [hole])
+
+  for index, cube in hole.cubes() {
+    invariant model.bounds() == (old model).bounds()
+    invariant every point: Point {
+      model.at(point)
+        == if 1 <= steps_to(hole.inlet, hole.toward, point) <= index {
+          :empty
+        } else {
+          (old model).at(point)
+        }
+    }
+
+    // So the check below never stops the program.
+    prove model.at(cube) is :hidden
+    if model.at(cube) is not :hidden { panic("a hole passes only through hidden cubes") }
+    model.remove_cube(cube)
+  }
+}
+
+// What a hole is, for the claims. This shares none of the code's tables of directions.
+
+// Returns how many steps toward this side lead to the point, or 0 if it isn't in line.
+pub spec fn steps_to(from: Point, side: Side, to: Point) -> Int {
+  (columns, rows, layers) = (to.column - from.column, to.row - from.row, to.layer - from.layer)
+  match side {
+    :bottom if columns == 0 and rows == 0 => -layers
+    :top if columns == 0 and rows == 0 => layers
+    :left if rows == 0 and layers == 0 => -columns
+    :right if rows == 0 and layers == 0 => columns
+    :back if columns == 0 and layers == 0 => -rows
+    :front if columns == 0 and layers == 0 => rows
+    else => 0
+  }
+}
+
+pub spec fn Hole.passes_through(self, point: Point) -> Bool {
+  1 <= steps_to(@inlet, @toward, point) <= @length
+}
+
+pub spec fn Hole.comes_out_at(self, point: Point) -> Bool {
+  steps_to(@inlet, @toward, point) == @length + 1
+}
+
+pub spec fn is_cut(holes: [Hole], point: Point) -> Bool {
+  any hole in holes { hole.passes_through(point) }
+}
+
+pub spec fn is_hidden(model: Model, hole: Hole) -> Bool {
+  every point: Point {
+    if hole.passes_through(point) { model.at(point) is :hidden }
+  }
+}
+
+// The hole passes only through hidden cubes, and comes out in an empty cell.
+pub spec fn crosses_wall(model: Model, hole: Hole) -> Bool {
+  hole.length >= 1 and is_hidden(model, hole) and every point: Point {
+    if hole.comes_out_at(point) { model.at(point) is :empty }
+  }
+}
+
+// Each hole passes only through hidden cubes that no earlier hole has removed.
+pub spec fn can_be_cut(model: Model, holes: [Hole]) -> Bool {
+  every index, hole in holes {
+    every point: Point {
+      if hole.passes_through(point) {
+        model.at(point) is :hidden and not is_cut(holes[..index], point)
+      }
+    }
+  }
+}
+
+// The holes' cubes are gone, and nothing else has changed.
+pub spec fn is_drilled(drilled: Model, model: Model, holes: [Hole]) -> Bool {
+  drilled.bounds() == model.bounds() and every point: Point {
+    drilled.at(point) == if is_cut(holes, point) { :empty } else { model.at(point) }
+  }
 }

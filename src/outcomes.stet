@@ -32,11 +32,7 @@ pub type Outcome {
   claim drainage.holds_the_trapped_cells(@before.trapped, @before.model, @down)
   // What's left is counted on the model that has exactly these holes.
   claim drainage.holds_the_trapped_cells(@after.trapped, @after.model, @down)
-  claim @after.model.bounds() == @before.model.bounds()
-  claim every point: Point {
-    @after.model.at(point)
-      == if holes.cubes_of(@holes).has(point) { :empty } else { @before.model.at(point) }
-  }
+  claim holes.is_drilled(@after.model, @before.model, @holes)
   // No visible cube is cut.
   claim every point: Point {
     if @before.model.at(point) is :visible { @after.model.at(point) is :visible }

@@ -51,7 +51,7 @@ test "the best side is the first of those that the plain version's figures rank 
   expect outcomes.map(outcome => outcome.down) == Side.all
 
   figures = outcomes.map(outcome => {
-    cut = holes.cubes_of(outcome.holes)
+    cut = outcome.holes.flat_map(hole => hole.cubes())
     left = shape.without(cut).trapped(outcome.down).size
     (left, outcome.holes.size, cut.size, shape.trapped(outcome.down).size, Int(outcome.down))
   })

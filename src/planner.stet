@@ -12,6 +12,7 @@ import ./pieces
 
 // The model and its trapped cells are as the holes so far have left them.
 type Planner {
+  original: ProofOnly<Model>,
   model: Model,
   trapped: CellSet,
   down: Side,
@@ -21,10 +22,21 @@ type Planner {
   refused: Map<Point, List<Hole>> = Map(),
   chosen: List<Hole> = [],
 }
+  claim holes.can_be_cut(@original, @chosen)
+  claim holes.is_drilled(@model, @original, @chosen)
 
 // Returns the holes in the order in which to make them.
 pub fn plan(model: Model, down: Side, max_length: Int?) -> List<Hole> {
-  var planner = Planner { model, trapped: drainage.trapped_cells(model, down), down, max_length }
+  // No hole passes through a visible cube.
+  claim holes.can_be_cut(model, result)
+
+  var planner = Planner {
+    original: proof_only(model),
+    model,
+    trapped: drainage.trapped_cells(model, down),
+    down,
+    max_length,
+  }
 
   // A round starts by looking at every wall, so one that adds nothing shows that no hole is left.
   loop {
@@ -62,12 +74,12 @@ fn Planner.offer(edit self, hole: Hole) {
 }
 
 fn Planner.choose(edit self, hole: Hole) {
+  proved require holes.crosses_wall(@model, hole)
+
   @chosen.push(hole)
+  holes.cut(edit @model, hole)
   cubes = hole.cubes()
-  for cube in cubes {
-    @model.remove_cube(cube)
-    @trapped.add(cube)
-  }
+  for cube in cubes { @trapped.add(cube) }
 
   // The hole fills and runs dry, and each cell that drains with it can be another hole's outlet.
   sources = drainage.upstream(@down)

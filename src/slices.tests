@@ -1,5 +1,4 @@
 import ./geometry { Bounds, Side }
-import ./holes
 import ./plain { Shape }
 import ./samples
 
@@ -100,7 +99,8 @@ test "each cell of a slice is drawn in its place in the file" (seed: u64, down: 
   shape = plain.shape_of(model)
   for layer, rows in drawn {
     before = plain_rows(shape, [], down, model.bounds(), layer)
-    after = plain_rows(shape, holes.cubes_of(outcome.holes), down, model.bounds(), layer)
+    after =
+      plain_rows(shape, outcome.holes.flat_map(hole => hole.cubes()), down, model.bounds(), layer)
     if before.any(row => row.has('~')) or after.any(row => row.has('o')) {
       expect rows.map(row => row.0) == before and rows.map(row => row.1) == after
     } else {
