@@ -15,6 +15,20 @@ pub fn CellSet.has(self, point: Point) -> Bool {
   @bounds.has(point) and @flags[index_of(@bounds, point)]
 }
 
+// The same cells, for claims that compare sets in different states.
+pub spec fn CellSet.points(self) -> SpecSet<Point> {
+  opaque
+
+  claim every point: Point { result.has(point) == @has(point) }
+
+  box = range_list(0, @flags.size).map(index => point_at(@bounds, index))
+  prove every point: Point {
+    if @has(point) { box[index_of(@bounds, point)] == point }
+  }
+
+  SpecSet.of(box).filter(point => @has(point))
+}
+
 pub fn CellSet.count(self) -> Int { @flags.count(flag => flag) }
 
 pub fn CellSet.add(edit self, point: Point) {

@@ -41,6 +41,10 @@ pub spec fn is_step(from: Point, side: Side, to: Point) -> Bool {
     and to.layer == from.layer + side.layers
 }
 
+pub spec fn share_a_face(a: Point, b: Point) -> Bool {
+  (a.column - b.column).abs() + (a.row - b.row).abs() + (a.layer - b.layer).abs() == 1
+}
+
 // Returns a number that's greater for cells that are higher, when the side `down` faces down.
 pub fn Point.height(self, down: Side) -> Int {
   -(@column * down.columns + @row * down.rows + @layer * down.layers)

@@ -3,6 +3,7 @@
 import graph { UnionFind }
 import ./cell_set { CellSet }
 import ./geometry { Point, Side }
+import ./joints
 
 pub fn count(cubes: CellSet) -> Int {
   var total = 0

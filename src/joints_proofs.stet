@@ -1,0 +1,243 @@
+part of joints
+
+pub proof fn joins_itself(cubes: SpecSet<Point>, cube: Point) {
+  require cubes.has(cube)
+  claim are_joined(cubes, cube, cube)
+
+  path_joins(cubes, cube, cube, Steps { count: 0 })
+}
+
+proof fn path_joins(cubes: SpecSet<Point>, a: Point, b: Point, steps: Steps) {
+  require has_path(cubes, a, b, steps.count)
+  claim are_joined(cubes, a, b)
+}
+
+pub proof fn joins_by_way_of(cubes: SpecSet<Point>, a: Point, next: Point, b: Point) {
+  require cubes.has(a), share_a_face(a, next), are_joined(cubes, next, b)
+  claim are_joined(cubes, a, b)
+
+  prove every steps: Steps {
+    if has_path(cubes, next, b, steps.count) { are_joined(cubes, a, b) }
+  } by {
+    prove has_path(cubes, next, b, max(steps.count, 0))
+    path_joins(cubes, a, b, Steps { count: max(steps.count, 0) + 1 })
+  }
+}
+
+// No path leaves a loose part or enters one. The other lemmas use this in place of an induction.
+pub proof fn loose_part_is_apart(cubes: SpecSet<Point>, part: SpecSet<Point>, a: Point, b: Point) {
+  require is_loose(cubes, part), are_joined(cubes, a, b)
+  claim part.has(a) == part.has(b), cubes.has(a), cubes.has(b)
+
+  prove every steps: Steps {
+    if has_path(cubes, a, b, steps.count) {
+      part.has(a) == part.has(b) and cubes.has(a) and cubes.has(b)
+    }
+  } by {
+    path_stays(cubes, part, a, b, steps.count)
+  }
+}
+
+proof fn path_stays(cubes: SpecSet<Point>, part: SpecSet<Point>, a: Point, b: Point, steps: Int) {
+  require is_loose(cubes, part), has_path(cubes, a, b, steps)
+  claim part.has(a) == part.has(b), cubes.has(a), cubes.has(b)
+  decreases steps
+
+  if a != b {
+    prove every next: Point {
+      if share_a_face(a, next) and has_path(cubes, next, b, steps - 1) {
+        part.has(a) == part.has(b) and cubes.has(b)
+      }
+    } by {
+      path_stays(cubes, part, next, b, steps - 1)
+      prove share_a_face(next, a)
+    }
+  }
+}
+
+// Two cubes that are joined are joined to the same cubes, in any set that has all of theirs.
+pub proof fn join_the_same(
+  few: SpecSet<Point>,
+  many: SpecSet<Point>,
+  a: Point,
+  b: Point,
+  c: Point,
+) {
+  require many.has_all(few), are_joined(few, a, b)
+  claim are_joined(many, a, c) == are_joined(many, b, c), few.has(a), few.has(b)
+
+  spec part = few.filter(cube => are_joined(many, cube, c))
+  prove every x: Point {
+    every y: Point {
+      if part.has(x) and few.has(y) and share_a_face(x, y) { part.has(y) }
+    }
+  } by {
+    joins_by_way_of(many, y, x, c)
+  }
+
+  loose_part_is_apart(few, part, a, b)
+}
+
+pub proof fn joins_both_ways(few: SpecSet<Point>, many: SpecSet<Point>, a: Point, b: Point) {
+  require many.has_all(few), are_joined(few, a, b)
+  claim are_joined(many, a, b), are_joined(many, b, a), few.has(a), few.has(b)
+
+  join_the_same(few, many, a, b, a)
+  join_the_same(few, many, a, b, b)
+  joins_itself(many, a)
+  joins_itself(many, b)
+}
+
+// A cut's own cubes, and those beside it, are in one piece before it's made.
+proof fn row_is_joined(cubes: SpecSet<Point>, cut: [Point], count: Int) {
+  require is_row(cubes, cut), 1 <= count <= cut.size
+  claim every i in 0..count { are_joined(cubes, cut[i], cut[0]) }
+  decreases count
+
+  if count == 1 {
+    joins_itself(cubes, cut[0])
+  } else {
+    row_is_joined(cubes, cut, count - 1)
+    joins_by_way_of(cubes, cut[count - 1], cut[count - 2], cut[0])
+  }
+}
+
+proof fn joins_the_cut(cubes: SpecSet<Point>, cut: [Point], a: Point, b: Point) {
+  require is_row(cubes, cut), cut.has(a) or is_beside(cubes, cut, a), is_beside(cubes, cut, b)
+  claim are_joined(cubes, a, b)
+
+  row_is_joined(cubes, cut, cut.size)
+  prove every point: Point {
+    every cube in cut {
+      if cubes.has(point) and share_a_face(cube, point) { are_joined(cubes, point, cut[0]) }
+    }
+  } by {
+    joins_by_way_of(cubes, point, cube, cut[0])
+  }
+
+  joins_both_ways(cubes, cubes, b, cut[0])
+  join_the_same(cubes, cubes, a, cut[0], b)
+}
+
+// If the cubes beside a cut stay joined to one of them, any path through the cut can go round it.
+pub proof fn safe_cut(cubes: SpecSet<Point>, cut: [Point], anchor: Point) {
+  spec after = without(cubes, cut)
+
+  require is_row(cubes, cut), is_beside(cubes, cut, anchor)
+  require every point: Point {
+    if is_beside(cubes, cut, point) { are_joined(after, point, anchor) }
+  }
+
+  claim stays_whole(cubes, after)
+
+  prove every a: Point {
+    every b: Point {
+      if after.has(a) and after.has(b) and are_joined(cubes, a, b) { are_joined(after, a, b) }
+    }
+  } by {
+    spec part =
+      cubes.filter(cube => are_joined(after, if cut.has(cube) { anchor } else { cube }, b))
+    prove every x: Point {
+      every y: Point {
+        if part.has(x) and cubes.has(y) and share_a_face(x, y) { part.has(y) }
+      }
+    } by {
+      prove share_a_face(y, x)
+      if cut.has(x) and not cut.has(y) {
+        prove is_beside(cubes, cut, y)
+        join_the_same(after, after, y, anchor, b)
+      } else if cut.has(y) and not cut.has(x) {
+        prove is_beside(cubes, cut, x)
+        join_the_same(after, after, x, anchor, b)
+      } else if not cut.has(x) {
+        joins_by_way_of(after, y, x, b)
+      }
+    }
+
+    joins_itself(after, b)
+    loose_part_is_apart(cubes, part, a, b)
+  }
+
+  prove every cube: Point {
+    if cubes.has(cube) {
+      any kept: Point { after.has(kept) and are_joined(cubes, cube, kept) }
+    }
+  } by {
+    if cut.has(cube) { joins_the_cut(cubes, cut, cube, anchor) } else { joins_itself(cubes, cube) }
+  }
+}
+
+// A cut with nothing beside it is a whole piece.
+pub proof fn cut_takes_a_piece(cubes: SpecSet<Point>, cut: [Point]) {
+  require is_row(cubes, cut), every point: Point { not is_beside(cubes, cut, point) }
+  claim not stays_whole(cubes, without(cubes, cut))
+
+  spec part = cubes.filter(cube => cut.has(cube))
+  prove every x: Point {
+    every y: Point {
+      if part.has(x) and cubes.has(y) and share_a_face(x, y) { part.has(y) }
+    }
+  } by {
+    prove not is_beside(cubes, cut, y)
+  }
+
+  prove every kept: Point {
+    if are_joined(cubes, cut[0], kept) { cut.has(kept) }
+  } by {
+    loose_part_is_apart(cubes, part, cut[0], kept)
+  }
+
+  prove cubes.has(cut[0])
+}
+
+// A cut splits its piece if it leaves a loose part that has only some of the cubes beside it.
+pub proof fn cut_splits(
+  cubes: SpecSet<Point>,
+  cut: [Point],
+  part: SpecSet<Point>,
+  a: Point,
+  b: Point,
+) {
+  spec after = without(cubes, cut)
+
+  require is_row(cubes, cut), is_beside(cubes, cut, a), is_beside(cubes, cut, b)
+  require is_loose(after, part), part.has(a), not part.has(b)
+
+  claim not stays_whole(cubes, after)
+
+  joins_the_cut(cubes, cut, a, b)
+  if are_joined(after, a, b) { loose_part_is_apart(after, part, a, b) }
+}
+
+pub proof fn whole_uncut(cubes: SpecSet<Point>) {
+  claim stays_whole(cubes, cubes)
+
+  prove every cube: Point {
+    if cubes.has(cube) { are_joined(cubes, cube, cube) }
+  } by {
+    joins_itself(cubes, cube)
+  }
+}
+
+pub proof fn whole_after_both(
+  first: SpecSet<Point>,
+  second: SpecSet<Point>,
+  third: SpecSet<Point>,
+) {
+  require first.has_all(second), second.has_all(third)
+  require stays_whole(first, second), stays_whole(second, third)
+  claim stays_whole(first, third)
+
+  prove every cube: Point {
+    every middle: Point {
+      every kept: Point {
+        if are_joined(first, cube, middle) and are_joined(second, middle, kept) {
+          are_joined(first, cube, kept)
+        }
+      }
+    }
+  } by {
+    joins_both_ways(second, first, middle, kept)
+    join_the_same(first, first, cube, middle, kept)
+  }
+}
