@@ -35,6 +35,13 @@ pub fn Point.step(self, side: Side, steps: Int = 1) -> Point {
   }
 }
 
+// Returns the six cells that share a face with this one.
+pub fn Point.neighbors(self) -> [Point; 6] {
+  claim every other: Point { result.has(other) == share_a_face(self, other) }
+
+  [@step(:bottom), @step(:top), @step(:left), @step(:right), @step(:front), @step(:back)]
+}
+
 pub spec fn is_step(from: Point, side: Side, to: Point) -> Bool {
   to.column == from.column + side.columns
     and to.row == from.row + side.rows

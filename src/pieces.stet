@@ -2,8 +2,10 @@
 // corner don't hold each other.
 import graph { UnionFind }
 import ./cell_set { CellSet }
-import ./geometry { Point, Side }
-import ./joints
+import ./geometry { Point, Side, share_a_face }
+import ./joints { are_joined, is_beside, is_row, stays_whole, without }
+
+part pieces_proofs
 
 pub fn count(cubes: CellSet) -> Int {
   var total = 0
@@ -33,39 +35,162 @@ pub fn are_whole(before: CellSet, after: CellSet) -> Bool {
 // that meet are merged. That usually settles it within a few cubes, and a loose part is found in
 // time that depends on its own size and not the model's.
 pub fn survives_cut(cubes: CellSet, cut: [Point]) -> Bool {
-  removed = Set.of(cut)
-  var search_at = Map<Point, Size>(), searches = List<Search>()
-  for point in cut.flat_map(cube => Side.all.map(side => cube.step(side))) {
-    if cubes.has(point) and not removed.has(point) {
-      search_at[point] = searches.size
-      searches.push(Search { id: searches.size, frontier: Deque.of([point]) })
-    }
-  }
+  proved require is_row(cubes.points(), cut)
+  claim if result { stays_whole(cubes.points(), without(cubes.points(), cut)) }
 
-  var merged = UnionFind.new(), parts = searches.size
-  while parts > 1 {
+  removed = Set.of(cut)
+  starts = cubes_beside(cubes, cut, removed)
+  spec left = without(cubes.points(), cut)
+  var explored = Explored(starts, proof_only(left))
+  var searches = List.filled_by(starts.size, id => Search { id, frontier: Deque.of([starts[id]]) })
+  while explored.parts > 1 {
+    invariant identical(explored.left, left) and explored.starts == starts
+    invariant every search in searches { search.owns_frontier(explored) }
+
     for edit search in searches {
-      point = search.frontier.pop_front() else panic("finished searches are dropped")
-      for side in Side.all {
-        next = point.step(side)
-        if not cubes.has(next) or removed.has(next) { continue }
-        if search_at.get(next) is some(other) {
-          if merged.union(search.id, other) { parts -= 1 }
-        } else {
-          search_at[next] = search.id
-          search.frontier.push_back(next)
-        }
-      }
+      invariant identical(explored.left, left) and explored.starts == starts
+      invariant every other in searches { other.owns_frontier(explored) }
+
+      search.take_turn(edit explored, cubes, removed)
     }
 
     // A part whose searches have all run out of cubes without meeting the others is loose.
-    if parts > 1 and searches.any(search => search.frontier.is_empty()) {
+    if explored.parts > 1 and searches.any(search => search.frontier.is_empty()) {
       searches.retain(search => not search.frontier.is_empty())
-      if Set.of(searches.map(search => merged.find(search.id))).size < parts { return false }
+      if explored.parts_of(searches).size < explored.parts { return false }
     }
   }
 
-  parts == 1
+  proof one_part_is_safe(cubes.points(), cut, explored)
+  explored.parts == 1
 }
 
+// Returns each cube that shares a face with the cut, once.
+fn cubes_beside(cubes: CellSet, cut: [Point], removed: Set<Point>) -> List<Point> {
+  proved require every point: Point { removed.has(point) == cut.has(point) }
+  claim every point: Point { result.has(point) == is_beside(cubes.points(), cut, point) }
+  claim result.all_distinct(point => point)
+
+  var found = Set<Point>()
+  for index, cube in cut {
+    invariant every point: Point {
+      found.has(point)
+        == (cubes.has(point)
+          and not cut.has(point)
+          and any done in cut[..index] { share_a_face(done, point) })
+    }
+
+    spec before = found
+    neighbors = cube.neighbors()
+    for at, next in neighbors {
+      invariant every point: Point {
+        found.has(point)
+          == (before.has(point)
+            or (cubes.has(point) and not cut.has(point) and neighbors[..at].has(point)))
+      }
+
+      if cubes.has(next) and not removed.has(next) { found.add(next) }
+    }
+  }
+
+  found.keys()
+}
+
+// A search's id is the position of its first cube among those beside the cut.
 type Search { id: Size, frontier: Deque<Point> }
+
+// Spreads from the next cube of the frontier.
+fn Search.take_turn(edit self, edit explored: Explored, cubes: CellSet, removed: Set<Point>) {
+  proved require @owns_frontier(explored)
+  proved require every point: Point {
+    explored.left.has(point) == (cubes.has(point) and not removed.has(point))
+  }
+
+  claim @owns_frontier(explored) and explored.extends(old explored)
+
+  point = @frontier.pop_front() else panic("finished searches are dropped")
+  for next in point.neighbors() {
+    invariant @owns_frontier(explored) and explored.extends(old explored)
+    invariant explored.search_at.get(point) == @id
+
+    if not cubes.has(next) or removed.has(next) { continue }
+    if explored.reach(@id, proof_only(point), next) { @frontier.push_back(next) }
+  }
+}
+
+spec fn Search.owns_frontier(self, explored: Explored) -> Bool {
+  every point in @frontier.items() { explored.search_at.get(point) == @id }
+}
+
+// What the searches have found so far. Searches that have met make up one part.
+type Explored {
+  left: ProofOnly<SpecSet<Point>>,  // the cubes that the cut leaves
+  starts: ProofOnly<List<Point>>,
+  search_at: Map<Point, Size>,
+  merged: UnionFind,
+  parts: Int,
+}
+  claim every id, start in @starts { @search_at.get(start) == id }
+  claim every point, id in @search_at {
+    id < @starts.size and @left.has(point) and are_joined(@left, point, @starts[id])
+  }
+  claim merges_only_joined(@merged, @left, @starts)
+  claim @parts == count_parts(@merged, @starts.size)
+
+fn Explored.new(starts: [Point], left: ProofOnly<SpecSet<Point>>) -> Explored {
+  proved require starts.all_distinct(point => point), every start in starts { left.has(start) }
+  claim identical(result.left, left) and result.starts == starts
+  claim every point, _ in result.search_at { starts.has(point) }
+
+  var search_at = Map<Point, Size>()
+  for id, start in starts {
+    invariant every earlier in 0..id { search_at.get(starts[earlier]) == earlier }
+    invariant every point, earlier in search_at { earlier < id and starts[earlier] == point }
+
+    search_at[start] = id
+  }
+
+  prove every start in starts { are_joined(left, start, start) } by {
+    joints.joins_itself(left, start)
+  }
+
+  Explored {
+    left,
+    starts: proof_only(starts),
+    search_at,
+    merged: UnionFind.new(),
+    parts: starts.size,
+  }
+}
+
+// Takes a search from one of its cubes to the next, and returns whether it's the first to get
+// there.
+fn Explored.reach(edit self, id: Size, from: ProofOnly<Point>, next: Point) -> Bool {
+  proved require @search_at.get(from) == id, @left.has(next), share_a_face(from, next)
+  claim @extends(old self)
+  claim if result { @search_at.get(next) == id }
+
+  proof joints.joins_by_way_of(@left, next, from, @starts[id])
+  other = @search_at.get(next) else {
+    @search_at[next] = id
+    return true
+  }
+
+  spec before = @merged
+  if @merged.union(id, other) { @parts -= 1 }
+  proof merge_is_right(@left, @starts, before, @merged, id, other, next)
+  false
+}
+
+// Returns the parts that these searches belong to.
+fn Explored.parts_of(edit self, searches: [Search]) -> Set<Size> {
+  claim @extends(old self) and @parts == old @parts
+
+  Set.of(searches.map(search => @merged.find(search.id)))
+}
+
+spec fn Explored.extends(self, earlier: Explored) -> Bool {
+  identical(@left, earlier.left)
+    and @starts == earlier.starts
+    and every point, id in earlier.search_at { @search_at.get(point) == id }
+}
