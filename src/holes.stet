@@ -1,4 +1,5 @@
 import ./geometry { Point, Side }
+import ./joints
 import ./model { Model }
 import ./pieces
 
@@ -145,4 +146,24 @@ pub spec fn is_drilled(drilled: Model, model: Model, holes: [Hole]) -> Bool {
   drilled.bounds() == model.bounds() and every point: Point {
     drilled.at(point) == if is_cut(holes, point) { :empty } else { model.at(point) }
   }
+}
+
+// The model is whole after each of the holes, if they're made in this order.
+pub spec fn keep_it_whole(model: Model, holes: [Hole]) -> Bool {
+  every count in 0..holes.size + 1 { is_whole_with(model, holes[..count]) }
+}
+
+// With all of these holes in it, no piece of the model is split or gone.
+pub spec fn is_whole_with(model: Model, holes: [Hole]) -> Bool {
+  joints.stays_whole(model.cubes.points(), cubes_left(model, holes))
+}
+
+pub spec fn cubes_left(model: Model, holes: [Hole]) -> SpecSet<Point> {
+  opaque
+
+  claim every point: Point {
+    result.has(point) == (model.cubes.has(point) and not is_cut(holes, point))
+  }
+
+  model.cubes.points().filter(cube => not is_cut(holes, cube))
 }

@@ -241,3 +241,26 @@ pub proof fn whole_after_both(
     join_the_same(first, first, cube, middle, kept)
   }
 }
+
+// It makes no difference how the two sets were built.
+pub proof fn whole_if_equal(
+  before: SpecSet<Point>,
+  after: SpecSet<Point>,
+  same_before: SpecSet<Point>,
+  same_after: SpecSet<Point>,
+) {
+  require before == same_before, after == same_after, stays_whole(before, after)
+  claim stays_whole(same_before, same_after)
+
+  prove every a: Point {
+    every b: Point {
+      are_joined(before, a, b) == are_joined(same_before, a, b)
+        and are_joined(after, a, b) == are_joined(same_after, a, b)
+    }
+  } by {
+    if are_joined(before, a, b) { joins_both_ways(before, same_before, a, b) }
+    if are_joined(same_before, a, b) { joins_both_ways(same_before, before, a, b) }
+    if are_joined(after, a, b) { joins_both_ways(after, same_after, a, b) }
+    if are_joined(same_after, a, b) { joins_both_ways(same_after, after, a, b) }
+  }
+}

@@ -37,6 +37,8 @@ pub type Outcome {
   claim every point: Point {
     if @before.model.at(point) is :visible { @after.model.at(point) is :visible }
   }
+  // No hole splits the model, or removes a piece of it whole.
+  claim holes.keep_it_whole(@before.model, @holes)
 
 pub fn Outcome.new(model: Model, down: Side, max_length: Int?) -> Outcome {
   claim result.down == down and result.before.model == model

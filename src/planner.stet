@@ -7,8 +7,11 @@ import ./cell_set { CellSet }
 import ./drainage
 import ./geometry { Point, Side }
 import ./holes { Hole }
+import ./joints
 import ./model { Model }
 import ./pieces
+
+part planner_proofs
 
 // The model and its trapped cells are as the holes so far have left them.
 type Planner {
@@ -23,6 +26,7 @@ type Planner {
   chosen: List<Hole> = [],
 }
   claim holes.can_be_cut(@original, @chosen)
+  claim holes.keep_it_whole(@original, @chosen)
   claim holes.is_drilled(@model, @original, @chosen)
 
 // Returns the holes in the order in which to make them.
@@ -30,6 +34,10 @@ pub fn plan(model: Model, down: Side, max_length: Int?) -> List<Hole> {
   // No hole passes through a visible cube.
   claim holes.can_be_cut(model, result)
 
+  // No hole splits the model.
+  claim holes.keep_it_whole(model, result)
+
+  proof whole_at_first(model)
   var planner = Planner {
     original: proof_only(model),
     model,
@@ -60,8 +68,17 @@ fn Planner.run_round(edit self) {
     is_current =
       @trapped.has(hole.inlet) and holes.through_wall(@model, hole.inlet, hole.toward) == hole
     if not is_current { continue }
-    if pieces.survives_cut(@model.cubes, hole.cubes()) { @choose(hole) } else { @refuse(hole) }
+    if is_safe(@model, hole) { @choose(hole) } else { @refuse(hole) }
   }
+}
+
+fn is_safe(model: Model, hole: Hole) -> Bool {
+  proved require holes.crosses_wall(model, hole)
+  claim if result { holes.is_whole_with(model, [hole]) }
+
+  cut = hole.cubes()
+  proof same_cut(model, hole, cut)
+  pieces.survives_cut(model.cubes, cut)
 }
 
 // Makes the hole a candidate, if it's short enough and would drain something.
@@ -75,7 +92,9 @@ fn Planner.offer(edit self, hole: Hole) {
 
 fn Planner.choose(edit self, hole: Hole) {
   proved require holes.crosses_wall(@model, hole)
+  proved require holes.is_whole_with(@model, [hole])
 
+  proof whole_after_one_more(@original, @chosen, @model, hole)
   @chosen.push(hole)
   holes.cut(edit @model, hole)
   cubes = hole.cubes()
