@@ -36,7 +36,7 @@ pub fn are_whole(before: CellSet, after: CellSet) -> Bool {
 // time that depends on its own size and not the model's.
 pub fn survives_cut(cubes: CellSet, cut: [Point]) -> Bool {
   proved require is_row(cubes.points(), cut)
-  claim if result { stays_whole(cubes.points(), without(cubes.points(), cut)) }
+  claim result == stays_whole(cubes.points(), without(cubes.points(), cut))
 
   removed = Set.of(cut)
   starts = cubes_beside(cubes, cut, removed)
@@ -46,10 +46,12 @@ pub fn survives_cut(cubes: CellSet, cut: [Point]) -> Bool {
   while explored.parts > 1 {
     invariant identical(explored.left, left) and explored.starts == starts
     invariant every search in searches { search.owns_frontier(explored) }
+    invariant explored.is_settled_but_for(searches)
 
     for edit search in searches {
       invariant identical(explored.left, left) and explored.starts == starts
       invariant every other in searches { other.owns_frontier(explored) }
+      invariant explored.is_settled_but_for(searches)
 
       search.take_turn(edit explored, cubes, removed)
     }
@@ -57,7 +59,11 @@ pub fn survives_cut(cubes: CellSet, cut: [Point]) -> Bool {
     // A part whose searches have all run out of cubes without meeting the others is loose.
     if explored.parts > 1 and searches.any(search => search.frontier.is_empty()) {
       searches.retain(search => not search.frontier.is_empty())
-      if explored.parts_of(searches).size < explored.parts { return false }
+      spreading = explored.parts_of(searches)
+      if spreading.size < explored.parts {
+        proof finished_part_is_loose(cubes.points(), cut, explored, searches, spreading)
+        return false
+      }
     }
   }
 
@@ -108,10 +114,31 @@ fn Search.take_turn(edit self, edit explored: Explored, cubes: CellSet, removed:
 
   claim @owns_frontier(explored) and explored.extends(old explored)
 
+  // A cube leaves the frontier only when it's settled, and each new one joins it.
+  claim every cube, _ in explored.search_at {
+    if (old @frontier).items().has(cube) or not (old explored).search_at.has(cube) {
+      @frontier.items().has(cube) or explored.is_settled(cube)
+    }
+  }
+
+  claim every cube: Point {
+    if (old explored).is_settled(cube) { explored.is_settled(cube) }
+  }
+
   point = @frontier.pop_front() else panic("finished searches are dropped")
-  for next in point.neighbors() {
+  neighbors = point.neighbors()
+  for index, next in neighbors {
     invariant @owns_frontier(explored) and explored.extends(old explored)
     invariant explored.search_at.get(point) == @id
+    invariant every done in neighbors[..index] {
+      if explored.left.has(done) { explored.is_in_part(done, @id) }
+    }
+
+    invariant every cube, _ in explored.search_at {
+      if (old @frontier).items().has(cube) or not (old explored).search_at.has(cube) {
+        @frontier.items().has(cube) or cube == point
+      }
+    }
 
     if not cubes.has(next) or removed.has(next) { continue }
     if explored.reach(@id, proof_only(point), next) { @frontier.push_back(next) }
@@ -168,7 +195,11 @@ fn Explored.new(starts: [Point], left: ProofOnly<SpecSet<Point>>) -> Explored {
 fn Explored.reach(edit self, id: Size, from: ProofOnly<Point>, next: Point) -> Bool {
   proved require @search_at.get(from) == id, @left.has(next), share_a_face(from, next)
   claim @extends(old self)
-  claim if result { @search_at.get(next) == id }
+  claim @is_in_part(next, id)
+  claim result == not (old @search_at).has(next)
+  claim every point, owner in @search_at {
+    (old @search_at).has(point) or (point == next and owner == id)
+  }
 
   proof joints.joins_by_way_of(@left, next, from, @starts[id])
   other = @search_at.get(next) else {
@@ -184,7 +215,8 @@ fn Explored.reach(edit self, id: Size, from: ProofOnly<Point>, next: Point) -> B
 
 // Returns the parts that these searches belong to.
 fn Explored.parts_of(edit self, searches: [Search]) -> Set<Size> {
-  claim @extends(old self) and @parts == old @parts
+  claim @extends(old self) and @parts == old @parts and identical(@search_at, old @search_at)
+  claim every search in searches { result.has(@merged.smallest_in_set(search.id)) }
 
   Set.of(searches.map(search => @merged.find(search.id)))
 }
@@ -193,4 +225,31 @@ spec fn Explored.extends(self, earlier: Explored) -> Bool {
   identical(@left, earlier.left)
     and @starts == earlier.starts
     and every point, id in earlier.search_at { @search_at.get(point) == id }
+    and every a in 0..@starts.size {
+      every b in 0..@starts.size {
+        if earlier.have_met(a, b) { @have_met(a, b) }
+      }
+    }
+}
+
+spec fn Explored.have_met(self, a: Int, b: Int) -> Bool {
+  @merged.smallest_in_set(a) == @merged.smallest_in_set(b)
+}
+
+// This search, or one that it has met, has reached the cube.
+spec fn Explored.is_in_part(self, cube: Point, id: Int) -> Bool {
+  @search_at.get(cube) is some(owner) and @have_met(owner, id)
+}
+
+// The part that has reached this cube has also reached all of its neighbors.
+spec fn Explored.is_settled(self, cube: Point) -> Bool {
+  @search_at.get(cube) is some(id) and every next: Point {
+    if @left.has(next) and share_a_face(cube, next) { @is_in_part(next, id) }
+  }
+}
+
+spec fn Explored.is_settled_but_for(self, searches: [Search]) -> Bool {
+  every cube, _ in @search_at {
+    @is_settled(cube) or any search in searches { search.frontier.items().has(cube) }
+  }
 }

@@ -58,11 +58,13 @@ proof fn merge_is_right(
   )
 }
 
-// Once all the searches have met, every cube beside the cut is joined to the first.
+// Once all the searches have met, every cube beside the cut is joined to the first. If there
+// were none, the cut is a whole piece.
 proof fn one_part_is_safe(cubes: SpecSet<Point>, cut: [Point], explored: Explored) {
   require is_row(cubes, cut), identical(explored.left, without(cubes, cut))
   require every point: Point { explored.starts.has(point) == is_beside(cubes, cut, point) }
-  claim if explored.parts == 1 { stays_whole(cubes, without(cubes, cut)) }
+  require explored.parts <= 1
+  claim (explored.parts == 1) == stays_whole(cubes, without(cubes, cut))
 
   if explored.parts == 1 {
     count_differs_at(
@@ -73,5 +75,50 @@ proof fn one_part_is_safe(cubes: SpecSet<Point>, cut: [Point], explored: Explore
     )
     prove every id in 0..explored.starts.size { explored.merged.smallest_in_set(id) == 0 }
     joints.safe_cut(cubes, cut, explored.starts[0])
+  } else {
+    count_range(
+      range_list(0, explored.starts.size),
+      id => explored.merged.smallest_in_set(id) == id,
+    )
+    if explored.starts.size > 0 { prove range_list(0, explored.starts.size)[0] == 0 }
+    prove explored.starts.size == 0
+    joints.cut_takes_a_piece(cubes, cut)
+  }
+}
+
+// If some part has no search that's still spreading, all its cubes are settled, so it's loose.
+proof fn finished_part_is_loose(
+  cubes: SpecSet<Point>,
+  cut: [Point],
+  explored: Explored,
+  searches: [Search],
+  spreading: Set<Size>,
+) {
+  require is_row(cubes, cut), identical(explored.left, without(cubes, cut))
+  require every point: Point { explored.starts.has(point) == is_beside(cubes, cut, point) }
+  require every search in searches { search.owns_frontier(explored) }
+  require explored.is_settled_but_for(searches)
+  require every search in searches { spreading.has(explored.merged.smallest_in_set(search.id)) }
+  require spreading.size < explored.parts, explored.parts > 1
+  claim not stays_whole(cubes, without(cubes, cut))
+
+  spec firsts =
+    range_list(0, explored.starts.size).filter(id => explored.merged.smallest_in_set(id) == id)
+  prove firsts.size == explored.parts and firsts.all_distinct(id => id)
+  prove every id in firsts {
+    0 <= id < explored.starts.size and explored.merged.smallest_in_set(id) == id
+  }
+
+  if firsts.first_where(id => not spreading.has(id)) is some(finished) {
+    spec other = if firsts[0] == finished { firsts[1] } else { firsts[0] }
+    spec part = explored.left.filter(cube => explored.is_in_part(cube, finished))
+    prove every cube: Point {
+      if part.has(cube) { explored.is_settled(cube) }
+    }
+
+    prove joints.is_loose(explored.left, part)
+    joints.cut_splits(cubes, cut, part, explored.starts[finished], explored.starts[other])
+  } else {
+    pigeonhole(firsts, id => id, spreading.keys().map(id => Int(id)))
   }
 }
