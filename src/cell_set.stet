@@ -153,6 +153,16 @@ pub fn CellSet.each_group(self, visit: fn([Point])) {
   }
 }
 
+pub proof fn same_cells(a: CellSet, b: CellSet) {
+  require a.bounds == b.bounds, every point: Point { a.has(point) == b.has(point) }
+  claim identical(a, b)
+
+  prove every index in 0..a.flags.size { a.flags[index] == b.flags[index] } by {
+    spec point = point_at(a.bounds, index)
+    prove index_of(a.bounds, point) == index and a.has(point) == b.has(point)
+  }
+}
+
 fn CellSet.move_to(edit self, edit reached: List<Point>, point: Point) {
   if @has(point) {
     @remove(point)

@@ -34,6 +34,51 @@ pub fn trapped_cells(model: Model, down: Side) -> CellSet {
   trapped
 }
 
+// Updates the trapped cells for a cut that drains, and returns the cells that drain with it.
+pub fn drain_through(
+  edit trapped: CellSet,
+  cut: [Point],
+  down: Side,
+  before: ProofOnly<Model>,
+  after: ProofOnly<Model>,
+) -> List<Point> {
+  proved require holds_the_trapped_cells(trapped, before, down), is_without(after, before, cut)
+  proved require every cube in cut { can_drain(after, down, cube) }
+  claim holds_the_trapped_cells(trapped, after, down)
+
+  // The cut fills, and then runs dry.
+  for index, cube in cut {
+    invariant trapped.bounds == (old trapped).bounds
+    invariant every point: Point {
+      trapped.has(point) == ((old trapped).has(point) or cut[..index].has(point))
+    }
+
+    trapped.add(cube)
+  }
+
+  spec filled = trapped
+  sources = upstream(down)
+  drained = trapped.remove_reachable(cut, sources)
+  proof flood_from_cut_is_exact(
+    before,
+    after,
+    down,
+    sources,
+    old trapped,
+    cut,
+    filled,
+    drained,
+    trapped,
+  )
+  drained
+}
+
+pub spec fn is_without(after: Model, before: Model, cut: [Point]) -> Bool {
+  after.bounds() == before.bounds() and every point: Point {
+    after.cubes.has(point) == (before.cubes.has(point) and not cut.has(point))
+  }
+}
+
 // Returns whether this cell is on any face of the box but the one that faces up.
 fn is_outlet(bounds: Bounds, down: Side, point: Point) -> Bool {
   (point.layer == 0 and down != :top)

@@ -55,6 +55,76 @@ proof fn flood_is_exact(
   watertight_cells_stay(trapped, model, down)
 }
 
+// After a cut, flooding upstream from it is enough to find the cells that still can't drain.
+proof fn flood_from_cut_is_exact(
+  before: Model,
+  after: Model,
+  down: Side,
+  sources: [Side],
+  was_trapped: CellSet,
+  cut: [Point],
+  filled: CellSet,
+  drained: [Point],
+  trapped: CellSet,
+) {
+  require every side: Side { sources.has(side) == (side != down) }
+  require holds_the_trapped_cells(was_trapped, before, down), is_without(after, before, cut)
+  require every cube in cut { can_drain(after, down, cube) and not trapped.has(cube) }
+  require filled.bounds == was_trapped.bounds
+  require every point: Point {
+    filled.has(point) == (was_trapped.has(point) or cut.has(point))
+  }
+
+  require cell_set.is_split(filled, trapped, drained), cell_set.is_trail(drained, cut, sources)
+  require every point in drained { cell_set.is_cut_off(trapped, point, sources) }
+  claim holds_the_trapped_cells(trapped, after, down)
+
+  trail_drains(after, down, cut, sources, drained, drained.size)
+  still_drains(before, after, cut, down)
+  prove every point: Point {
+    every next: Point {
+      if trapped.has(point) and can_move(point, next, down) {
+        trapped.has(next) or after.cubes.has(next)
+      }
+    }
+  } by {
+    side = side_toward(point, next)
+    move_is_step(point, next, down)
+    if can_drain(before, down, next) { drains_by_way_of(before, down, point, next) }
+    prove sources.has(side.opposite()) and not drained.has(next)
+  }
+
+  watertight_cells_stay(trapped, after, down)
+}
+
+// A cut never traps liquid that could drain before.
+pub proof fn still_drains(before: Model, after: Model, cut: [Point], down: Side) {
+  require is_without(after, before, cut)
+  claim every point: Point {
+    if can_drain(before, down, point) { can_drain(after, down, point) }
+  }
+
+  prove every point: Point {
+    every moves: Moves {
+      if gets_out(before, down, point, moves.count) { can_drain(after, down, point) }
+    }
+  } by {
+    still_gets_out(before, after, cut, down, moves.count)
+    drains_in(after, down, point, moves)
+  }
+}
+
+proof fn still_gets_out(before: Model, after: Model, cut: [Point], down: Side, moves: Int) {
+  require is_without(after, before, cut)
+  claim every point: Point {
+    if gets_out(before, down, point, moves) { gets_out(after, down, point, moves) }
+  }
+
+  decreases moves
+
+  if moves > 0 { still_gets_out(before, after, cut, down, moves - 1) }
+}
+
 spec fn side_toward(from: Point, to: Point) -> Side {
   if to.column != from.column {
     return if to.column < from.column { :left } else { :right }
@@ -77,7 +147,7 @@ proof fn move_is_step(from: Point, to: Point, down: Side) {
 
 // First, every cell that the flood reaches can drain.
 
-proof fn drains_by_way_of(model: Model, down: Side, point: Point, next: Point) {
+pub proof fn drains_by_way_of(model: Model, down: Side, point: Point, next: Point) {
   require not model.cubes.has(point), can_move(point, next, down)
   require not model.bounds().has(next) or can_drain(model, down, next)
   claim can_drain(model, down, point)

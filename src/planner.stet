@@ -28,6 +28,8 @@ type Planner {
   claim holes.can_be_cut(@original, @chosen)
   claim holes.keep_it_whole(@original, @chosen)
   claim holes.is_drilled(@model, @original, @chosen)
+  claim are_allowed(@original, @down, @max_length, @chosen)
+  claim drainage.holds_the_trapped_cells(@trapped, @model, @down)
 
 // Returns the holes in the order in which to make them.
 pub fn plan(model: Model, down: Side, max_length: Int?) -> List<Hole> {
@@ -36,6 +38,8 @@ pub fn plan(model: Model, down: Side, max_length: Int?) -> List<Hole> {
 
   // No hole splits the model.
   claim holes.keep_it_whole(model, result)
+
+  claim are_allowed(model, down, max_length, result)
 
   proof whole_at_first(model)
   var planner = Planner {
@@ -65,8 +69,7 @@ fn Planner.run_round(edit self) {
   down = @down
   while @candidates.pop((a, b) => rank(a, down) < rank(b, down)) is some(hole) {
     // Since it was offered, another hole may have drained its inlet or crossed its path.
-    is_current =
-      @trapped.has(hole.inlet) and holes.through_wall(@model, hole.inlet, hole.toward) == hole
+    is_current = @would_drain(hole) and holes.through_wall(@model, hole.inlet, hole.toward) == hole
     if not is_current { continue }
     if is_safe(@model, hole) { @choose(hole) } else { @refuse(hole) }
   }
@@ -81,28 +84,36 @@ fn is_safe(model: Model, hole: Hole) -> Bool {
   pieces.survives_cut(model.cubes, cut)
 }
 
-// Makes the hole a candidate, if it's short enough and would drain something.
+// Returns whether the hole is short enough, and would drain something.
+fn Planner.would_drain(self, hole: Hole) -> Bool {
+  claim if holes.crosses_wall(@model, hole) { result == is_drain(@model, @down, @max_length, hole) }
+
+  if @max_length is some(limit) and hole.length > limit { return false }
+  hole.toward != @down.opposite() and @trapped.has(hole.inlet) and not @trapped.has(hole.outlet())
+}
+
 fn Planner.offer(edit self, hole: Hole) {
-  if @max_length is some(limit) and hole.length > limit { return }
-  if not @trapped.has(hole.inlet) or @trapped.has(hole.outlet()) { return }
+  if not @would_drain(hole) { return }
 
   down = @down
   @candidates.push(hole, (a, b) => rank(a, down) < rank(b, down))
 }
 
 fn Planner.choose(edit self, hole: Hole) {
-  proved require holes.crosses_wall(@model, hole)
-  proved require holes.is_whole_with(@model, [hole])
+  proved require is_allowed(@model, @down, @max_length, hole)
 
   proof whole_after_one_more(@original, @chosen, @model, hole)
+  proof one_more_is_allowed(@original, @down, @max_length, @chosen, @model, hole)
   @chosen.push(hole)
   holes.cut(edit @model, hole)
   cubes = hole.cubes()
-  for cube in cubes { @trapped.add(cube) }
+  proof hole_runs_dry(old @model, @model, @down, @max_length, hole, cubes, hole.outlet(), 0)
+  drained =
+    drainage.drain_through(edit @trapped, cubes, @down, proof_only(old @model), proof_only(@model))
 
-  // The hole fills and runs dry, and each cell that drains with it can be another hole's outlet.
+  // Each cell that drains with the hole can be another hole's outlet.
   sources = drainage.upstream(@down)
-  for outlet in @trapped.remove_reachable(cubes, sources) {
+  for outlet in drained {
     for side in sources {
       if holes.through_wall(@model, outlet, side) is some(hole_back) {
         @offer(hole_back.reversed())
@@ -135,4 +146,35 @@ fn rank(hole: Hole, down: Side) -> (Int, Int, Bool, (Int, Int, Int, Int)) {
   inlet = hole.inlet
   place = (inlet.layer, inlet.row, inlet.column, Int(hole.toward))
   (inlet.height(down), hole.length, hole.toward != down, place)
+}
+
+// The rules for a hole, as the notes word them.
+
+pub spec fn is_allowed(model: Model, down: Side, max_length: Int?, hole: Hole) -> Bool {
+  holes.crosses_wall(model, hole)
+    and is_drain(model, down, max_length, hole)
+    and holes.is_whole_with(model, [hole])
+}
+
+// The hole is short enough, and leads sideways or downward from trapped liquid to a place that
+// drains.
+pub spec fn is_drain(model: Model, down: Side, max_length: Int?, hole: Hole) -> Bool {
+  hole.length <= (max_length else hole.length)
+    and hole.toward != down.opposite()
+    and not model.cubes.has(hole.inlet)
+    and not drainage.can_drain(model, down, hole.inlet)
+    and every outlet: Point {
+      if hole.comes_out_at(outlet) { drainage.can_drain(model, down, outlet) }
+    }
+}
+
+// Each hole is allowed in the model as the earlier ones have left it.
+pub spec fn are_allowed(model: Model, down: Side, max_length: Int?, planned: [Hole]) -> Bool {
+  every index, hole in planned {
+    every drilled: Model {
+      if holes.is_drilled(drilled, model, planned[..index]) {
+        is_allowed(drilled, down, max_length, hole)
+      }
+    }
+  }
 }

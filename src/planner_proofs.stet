@@ -35,3 +35,51 @@ proof fn whole_after_one_more(original: Model, chosen: [Hole], drilled: Model, h
   joints.whole_after_both(original.cubes.points(), before, after)
   prove every count in 0..=chosen.size { (chosen + [hole])[..count] == chosen[..count] }
 }
+
+proof fn one_more_is_allowed(
+  original: Model,
+  down: Side,
+  max_length: Int?,
+  chosen: [Hole],
+  drilled: Model,
+  hole: Hole,
+) {
+  require are_allowed(original, down, max_length, chosen),
+    holes.is_drilled(drilled, original, chosen)
+  require is_allowed(drilled, down, max_length, hole)
+  claim are_allowed(original, down, max_length, chosen + [hole])
+
+  prove every other: Model {
+    if holes.is_drilled(other, original, chosen) { is_allowed(other, down, max_length, hole) }
+  } by {
+    model.same_cells(other, drilled)
+  }
+
+  prove every count in 0..=chosen.size { identical((chosen + [hole])[..count], chosen[..count]) }
+}
+
+// Each cell of a new hole drains by way of the next one, and the last by way of the outlet.
+proof fn hole_runs_dry(
+  before: Model,
+  after: Model,
+  down: Side,
+  max_length: Int?,
+  hole: Hole,
+  cubes: [Point],
+  outlet: Point,
+  from: Int,
+) {
+  require is_drain(before, down, max_length, hole),
+    drainage.is_without(after, before, cubes),
+    hole.comes_out_at(outlet)
+  require cubes.size == hole.length, 0 <= from <= cubes.size
+  require every index, cube in cubes { holes.steps_to(hole.inlet, hole.toward, cube) == index + 1 }
+  claim every index in from..cubes.size { drainage.can_drain(after, down, cubes[index]) }
+  decreases cubes.size - from
+
+  if from < cubes.size {
+    hole_runs_dry(before, after, down, max_length, hole, cubes, outlet, from + 1)
+    drainage.still_drains(before, after, cubes, down)
+    drainage.drains_by_way_of(after, down, cubes[from], cubes.get(from + 1) else outlet)
+  }
+}
