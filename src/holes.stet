@@ -13,9 +13,22 @@ pub fn through_wall(model: Model, inlet: Point, toward: Side) -> Hole? {
     hole.inlet == inlet and hole.toward == toward and crosses_wall(model, hole)
   }
 
+  // No such hole is missed.
+  claim every hole: Hole {
+    if hole.inlet == inlet and hole.toward == toward and crosses_wall(model, hole) {
+      result == hole
+    }
+  }
+
   var point = inlet.step(toward), length = 0
   while model.at(point) is :hidden {
     invariant length >= 0 and steps_to(inlet, toward, point) == length + 1
+    invariant every hole: Hole {
+      if hole.inlet == inlet and hole.toward == toward and crosses_wall(model, hole) {
+        hole.length >= length
+      }
+    }
+
     invariant every other: Point {
       if 1 <= steps_to(inlet, toward, other) <= length { model.at(other) is :hidden }
     }

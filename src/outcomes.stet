@@ -42,6 +42,8 @@ pub type Outcome {
 
 pub fn Outcome.new(model: Model, down: Side, max_length: Int?) -> Outcome {
   claim result.down == down and result.before.model == model
+  claim planner.are_allowed(model, down, max_length, result.holes)
+  claim planner.has_no_hole_left(result.after.model, down, max_length)
 
   planned = planner.plan(model, down, max_length)
 
@@ -57,6 +59,11 @@ pub fn compare(model: Model, max_length: Int?) -> List<Outcome> {
   claim result.size == Side.all.size
   claim every index, outcome in result {
     outcome.down == Side.all[index] and outcome.before.model == model
+  }
+
+  claim every outcome in result {
+    planner.are_allowed(model, outcome.down, max_length, outcome.holes)
+      and planner.has_no_hole_left(outcome.after.model, outcome.down, max_length)
   }
 
   Side.all.map(down => Outcome(model, down, max_length))

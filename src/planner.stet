@@ -39,7 +39,11 @@ pub fn plan(model: Model, down: Side, max_length: Int?) -> List<Hole> {
   // No hole splits the model.
   claim holes.keep_it_whole(model, result)
 
+  // Each hole is allowed, and liquid is only left where no further one is.
   claim are_allowed(model, down, max_length, result)
+  claim every drilled: Model {
+    if holes.is_drilled(drilled, model, result) { has_no_hole_left(drilled, down, max_length) }
+  }
 
   proof whole_at_first(model)
   var planner = Planner {
@@ -54,20 +58,26 @@ pub fn plan(model: Model, down: Side, max_length: Int?) -> List<Hole> {
   loop {
     count = planner.chosen.size
     planner.run_round()
-    if planner.chosen.size == count { return planner.chosen }
+    if planner.chosen.size == count {
+      proof none_left_in_any_copy(model, down, max_length, planner.chosen, planner.model)
+      return planner.chosen
+    }
   }
 }
 
 fn Planner.run_round(edit self) {
-  flows = drainage.downstream(@down)
-  for inlet in @trapped.filter(cell => flows.any(side => @model.cubes.has(cell.step(side)))) {
-    for side in flows {
-      if holes.through_wall(@model, inlet, side) is some(hole) { @offer(hole) }
-    }
-  }
+  claim if @chosen.size == old @chosen.size { has_no_hole_left(@model, @down, @max_length) }
 
+  @offer_every_wall()
   down = @down
   while @candidates.pop((a, b) => rank(a, down) < rank(b, down)) is some(hole) {
+    invariant @chosen.size >= old @chosen.size
+    invariant if @chosen.size == old @chosen.size {
+      every allowed: Hole {
+        if is_allowed(@model, @down, @max_length, allowed) { @candidates.items().has(allowed) }
+      }
+    }
+
     // Since it was offered, another hole may have drained its inlet or crossed its path.
     is_current = @would_drain(hole) and holes.through_wall(@model, hole.inlet, hole.toward) == hole
     if not is_current { continue }
@@ -75,9 +85,48 @@ fn Planner.run_round(edit self) {
   }
 }
 
+fn Planner.offer_every_wall(edit self) {
+  claim identical(self, Planner { ..old self, candidates: @candidates })
+  claim every hole: Hole {
+    if is_allowed(@model, @down, @max_length, hole) { @candidates.items().has(hole) }
+  }
+
+  flows = drainage.downstream(@down)
+  inlets = @trapped.filter(cell => flows.any(side => @model.cubes.has(cell.step(side))))
+  prove every hole: Hole {
+    if is_allowed(@model, @down, @max_length, hole) { inlets.has(hole.inlet) }
+  } by {
+    prove @trapped.has(hole.inlet) and flows.has(hole.toward)
+    prove hole.passes_through(hole.inlet.step(hole.toward))
+    prove @model.cubes.has(hole.inlet.step(hole.toward))
+  }
+
+  for done, inlet in inlets {
+    invariant identical(self, Planner { ..old self, candidates: @candidates })
+    invariant every hole: Hole {
+      if is_allowed(@model, @down, @max_length, hole) and inlets[..done].has(hole.inlet) {
+        @candidates.items().has(hole)
+      }
+    }
+
+    for at, side in flows {
+      invariant identical(self, Planner { ..old self, candidates: @candidates })
+      invariant every hole: Hole {
+        if is_allowed(@model, @down, @max_length, hole)
+            and (inlets[..done].has(hole.inlet)
+              or (hole.inlet == inlet and flows[..at].has(hole.toward))) {
+          @candidates.items().has(hole)
+        }
+      }
+
+      if holes.through_wall(@model, inlet, side) is some(hole) { @offer(hole) }
+    }
+  }
+}
+
 fn is_safe(model: Model, hole: Hole) -> Bool {
   proved require holes.crosses_wall(model, hole)
-  claim if result { holes.is_whole_with(model, [hole]) }
+  claim result == holes.is_whole_with(model, [hole])
 
   cut = hole.cubes()
   proof same_cut(model, hole, cut)
@@ -93,6 +142,10 @@ fn Planner.would_drain(self, hole: Hole) -> Bool {
 }
 
 fn Planner.offer(edit self, hole: Hole) {
+  claim identical(self, Planner { ..old self, candidates: @candidates })
+  claim every other in (old @candidates).items() { @candidates.items().has(other) }
+  claim if is_allowed(@model, @down, @max_length, hole) { @candidates.items().has(hole) }
+
   if not @would_drain(hole) { return }
 
   down = @down
@@ -177,4 +230,8 @@ pub spec fn are_allowed(model: Model, down: Side, max_length: Int?, planned: [Ho
       }
     }
   }
+}
+
+pub spec fn has_no_hole_left(model: Model, down: Side, max_length: Int?) -> Bool {
+  every hole: Hole { not is_allowed(model, down, max_length, hole) }
 }

@@ -83,3 +83,19 @@ proof fn hole_runs_dry(
     drainage.drains_by_way_of(after, down, cubes[from], cubes.get(from + 1) else outlet)
   }
 }
+
+// `drill` makes its own copy of the drilled model, which has to be the same as the planner's.
+proof fn none_left_in_any_copy(
+  original: Model,
+  down: Side,
+  max_length: Int?,
+  chosen: [Hole],
+  drilled: Model,
+) {
+  require holes.is_drilled(drilled, original, chosen), has_no_hole_left(drilled, down, max_length)
+  claim every other: Model {
+    if holes.is_drilled(other, original, chosen) { has_no_hole_left(other, down, max_length) }
+  } by {
+    model.same_cells(other, drilled)
+  }
+}
