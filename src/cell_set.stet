@@ -20,16 +20,29 @@ pub spec fn CellSet.points(self) -> SpecSet<Point> {
   opaque
 
   claim every point: Point { result.has(point) == @has(point) }
+  claim result.size() == @flags.count(flag => flag)
 
   box = range_list(0, @flags.size).map(index => point_at(@bounds, index))
   prove every point: Point {
     if @has(point) { box[index_of(@bounds, point)] == point }
   }
 
-  SpecSet.of(box).filter(point => @has(point))
+  prove every index, point in box {
+    index_of(@bounds, point) == index and @has(point) == @flags[index]
+  }
+
+  prove box.all_distinct(point => point)
+  prove box.count(point => @has(point)) == @flags.count(flag => flag)
+  cells = box.filter(point => @has(point))
+  prove cells.all_distinct(point => point)
+  SpecSet.of(cells)
 }
 
-pub fn CellSet.count(self) -> Int { @flags.count(flag => flag) }
+pub fn CellSet.count(self) -> Int {
+  claim result == @points().size()
+
+  @flags.count(flag => flag)
+}
 
 pub fn CellSet.add(edit self, point: Point) {
   require @bounds.has(point)

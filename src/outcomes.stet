@@ -20,7 +20,11 @@ fn Survey.new(take model: Model, down: Side) -> Survey {
   Survey { model, trapped, pockets: found }
 }
 
-pub fn Survey.volume(self) -> Int { @trapped.count() }
+pub fn Survey.volume(self) -> Int {
+  claim result == @trapped.points().size()
+
+  @trapped.count()
+}
 
 // What comes of printing the model with one side down, before and after it's drilled.
 pub type Outcome {
