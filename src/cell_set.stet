@@ -101,11 +101,7 @@ pub fn CellSet.remove_reachable(edit self, starts: [Point], sides: [Side]) -> Li
   claim is_trail(result, starts, sides)
 
   var reached = List<Point>()
-  for start in starts {
-    invariant is_split(old self, self, reached)
-
-    @move_to(edit reached, start)
-  }
+  for start in starts { @move_to(edit reached, start) }
 
   var done = 0
   while done < reached.size {
@@ -116,7 +112,6 @@ pub fn CellSet.remove_reachable(edit self, starts: [Point], sides: [Side]) -> Li
     for index, side in sides {
       invariant done < reached.size and reached[done] == point
       invariant is_split(old self, self, reached)
-      invariant every start in starts { not @has(start) }
       invariant every i in 0..done { is_cut_off(self, reached[i], sides) }
       invariant is_cut_off(self, point, sides[..index])
 

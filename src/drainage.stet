@@ -47,14 +47,7 @@ pub fn drain_through(
   claim holds_the_trapped_cells(trapped, after, down)
 
   // The cut fills, and then runs dry.
-  for index, cube in cut {
-    invariant trapped.bounds == (old trapped).bounds
-    invariant every point: Point {
-      trapped.has(point) == ((old trapped).has(point) or cut[..index].has(point))
-    }
-
-    trapped.add(cube)
-  }
+  for cube in cut { trapped.add(cube) }
 
   spec filled = trapped
   sources = upstream(down)

@@ -36,9 +36,6 @@ proof fn flood_is_exact(
   }
 
   trail_drains(model, down, outlets, sources, drained, drained.size)
-  prove every point: Point {
-    if not model.bounds().has(point) { can_drain(model, down, point) }
-  }
 
   prove every point: Point {
     every next: Point {
@@ -110,7 +107,6 @@ pub proof fn still_drains(before: Model, after: Model, cut: [Point], down: Side)
     }
   } by {
     still_gets_out(before, after, cut, down, moves.count)
-    drains_in(after, down, point, moves)
   }
 }
 

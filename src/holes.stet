@@ -85,7 +85,6 @@ pub fn cut(edit model: Model, hole: Hole) {
   claim is_drilled(model, old model, [hole])
 
   for index, cube in hole.cubes() {
-    invariant model.bounds() == (old model).bounds()
     invariant every point: Point {
       model.at(point)
         == if 1 <= steps_to(hole.inlet, hole.toward, point) <= index {

@@ -3,8 +3,6 @@ part of joints
 pub proof fn joins_itself(cubes: SpecSet<Point>, cube: Point) {
   require cubes.has(cube)
   claim are_joined(cubes, cube, cube)
-
-  path_joins(cubes, cube, cube, Steps { count: 0 })
 }
 
 proof fn path_joins(cubes: SpecSet<Point>, a: Point, b: Point, steps: Steps) {
@@ -50,7 +48,6 @@ proof fn path_stays(cubes: SpecSet<Point>, part: SpecSet<Point>, a: Point, b: Po
       }
     } by {
       path_stays(cubes, part, next, b, steps - 1)
-      prove share_a_face(next, a)
     }
   }
 }
@@ -82,10 +79,7 @@ pub proof fn joins_both_ways(few: SpecSet<Point>, many: SpecSet<Point>, a: Point
   require many.has_all(few), are_joined(few, a, b)
   claim are_joined(many, a, b), are_joined(many, b, a), few.has(a), few.has(b)
 
-  join_the_same(few, many, a, b, a)
   join_the_same(few, many, a, b, b)
-  joins_itself(many, a)
-  joins_itself(many, b)
 }
 
 // A cut's own cubes, and those beside it, are in one piece before it's made.
@@ -94,9 +88,7 @@ proof fn row_is_joined(cubes: SpecSet<Point>, cut: [Point], count: Int) {
   claim every i in 0..count { are_joined(cubes, cut[i], cut[0]) }
   decreases count
 
-  if count == 1 {
-    joins_itself(cubes, cut[0])
-  } else {
+  if count > 1 {
     row_is_joined(cubes, cut, count - 1)
     joins_by_way_of(cubes, cut[count - 1], cut[count - 2], cut[0])
   }
@@ -142,19 +134,15 @@ pub proof fn safe_cut(cubes: SpecSet<Point>, cut: [Point], anchor: Point) {
         if part.has(x) and cubes.has(y) and share_a_face(x, y) { part.has(y) }
       }
     } by {
-      prove share_a_face(y, x)
       if cut.has(x) and not cut.has(y) {
-        prove is_beside(cubes, cut, y)
         join_the_same(after, after, y, anchor, b)
       } else if cut.has(y) and not cut.has(x) {
-        prove is_beside(cubes, cut, x)
         join_the_same(after, after, x, anchor, b)
       } else if not cut.has(x) {
         joins_by_way_of(after, y, x, b)
       }
     }
 
-    joins_itself(after, b)
     loose_part_is_apart(cubes, part, a, b)
   }
 
@@ -173,21 +161,12 @@ pub proof fn cut_takes_a_piece(cubes: SpecSet<Point>, cut: [Point]) {
   claim not stays_whole(cubes, without(cubes, cut))
 
   spec part = cubes.filter(cube => cut.has(cube))
-  prove every x: Point {
-    every y: Point {
-      if part.has(x) and cubes.has(y) and share_a_face(x, y) { part.has(y) }
-    }
-  } by {
-    prove not is_beside(cubes, cut, y)
-  }
 
   prove every kept: Point {
     if are_joined(cubes, cut[0], kept) { cut.has(kept) }
   } by {
     loose_part_is_apart(cubes, part, cut[0], kept)
   }
-
-  prove cubes.has(cut[0])
 }
 
 // A cut splits its piece if it leaves a loose part that has only some of the cubes beside it.
@@ -207,16 +186,6 @@ pub proof fn cut_splits(
 
   joins_the_cut(cubes, cut, a, b)
   if are_joined(after, a, b) { loose_part_is_apart(after, part, a, b) }
-}
-
-pub proof fn whole_uncut(cubes: SpecSet<Point>) {
-  claim stays_whole(cubes, cubes)
-
-  prove every cube: Point {
-    if cubes.has(cube) { are_joined(cubes, cube, cube) }
-  } by {
-    joins_itself(cubes, cube)
-  }
 }
 
 pub proof fn whole_after_both(
@@ -252,6 +221,7 @@ pub proof fn whole_if_equal(
   require before == same_before, after == same_after, stays_whole(before, after)
   claim stays_whole(same_before, same_after)
 
+  // A path in either set is a path in the other.
   prove every a: Point {
     every b: Point {
       are_joined(before, a, b) == are_joined(same_before, a, b)

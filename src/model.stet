@@ -48,12 +48,6 @@ pub proof fn same_cells(a: Model, b: Model) {
   require a.bounds() == b.bounds(), every point: Point { a.at(point) == b.at(point) }
   claim identical(a, b)
 
-  prove every point: Point {
-    a.cubes.has(point) == b.cubes.has(point) and a.visible.has(point) == b.visible.has(point)
-  } by {
-    prove a.at(point) == b.at(point)
-  }
-
   cell_set.same_cells(a.cubes, b.cubes)
   cell_set.same_cells(a.visible, b.visible)
 }

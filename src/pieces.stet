@@ -46,10 +46,11 @@ pub fn survives_cut(cubes: CellSet, cut: [Point]) -> Bool {
   while explored.parts > 1 {
     invariant identical(explored.left, left) and explored.starts == starts
     invariant every search in searches { search.owns_frontier(explored) }
+
+    // Only the cubes in a frontier can have neighbors that their part hasn't reached.
     invariant explored.is_settled_but_for(searches)
 
     for edit search in searches {
-      invariant identical(explored.left, left) and explored.starts == starts
       invariant every other in searches { other.owns_frontier(explored) }
       invariant explored.is_settled_but_for(searches)
 
@@ -170,16 +171,9 @@ fn Explored.new(starts: [Point], left: ProofOnly<SpecSet<Point>>) -> Explored {
   claim every point, _ in result.search_at { starts.has(point) }
 
   var search_at = Map<Point, Size>()
-  for id, start in starts {
-    invariant every earlier in 0..id { search_at.get(starts[earlier]) == earlier }
-    invariant every point, earlier in search_at { earlier < id and starts[earlier] == point }
+  for id, start in starts { search_at[start] = id }
 
-    search_at[start] = id
-  }
-
-  prove every start in starts { are_joined(left, start, start) } by {
-    joints.joins_itself(left, start)
-  }
+  prove every start in starts { are_joined(left, start, start) }
 
   Explored {
     left,

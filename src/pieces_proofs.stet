@@ -39,17 +39,12 @@ proof fn merge_is_right(
   claim count_parts(after, starts.size) == count_parts(before, starts.size) - Int(part_a != part_b)
 
   spec kept = starts[min(part_a, part_b)]
-  joints.joins_both_ways(left, left, starts[a], starts[part_a])
-  joints.joins_itself(left, kept)
   joints.join_the_same(left, left, meeting, starts[a], kept)
   joints.join_the_same(left, left, meeting, starts[b], kept)
   prove every id in 0..starts.size {
     are_joined(left, starts[id], kept) == are_joined(left, starts[before.smallest_in_set(id)], kept)
-  } by {
-    joints.join_the_same(left, left, starts[id], starts[before.smallest_in_set(id)], kept)
   }
 
-  prove are_joined(left, starts[part_a], kept) and are_joined(left, starts[part_b], kept)
   count_differs_at(
     range_list(0, starts.size),
     max(part_a, part_b),
@@ -116,7 +111,6 @@ proof fn finished_part_is_loose(
       if part.has(cube) { explored.is_settled(cube) }
     }
 
-    prove joints.is_loose(explored.left, part)
     joints.cut_splits(cubes, cut, part, explored.starts[finished], explored.starts[other])
   } else {
     pigeonhole(firsts, id => id, spreading.keys().map(id => Int(id)))

@@ -71,7 +71,6 @@ fn Planner.run_round(edit self) {
   @offer_every_wall()
   down = @down
   while @candidates.pop((a, b) => rank(a, down) < rank(b, down)) is some(hole) {
-    invariant @chosen.size >= old @chosen.size
     invariant if @chosen.size == old @chosen.size {
       every allowed: Hole {
         if is_allowed(@model, @down, @max_length, allowed) { @candidates.items().has(allowed) }

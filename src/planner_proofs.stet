@@ -4,7 +4,6 @@ proof fn whole_at_first(model: Model) {
   claim holes.keep_it_whole(model, [])
 
   spec cubes = model.cubes.points()
-  joints.whole_uncut(cubes)
   joints.whole_if_equal(cubes, cubes, cubes, holes.cubes_left(model, []))
 }
 
@@ -33,7 +32,6 @@ proof fn whole_after_one_more(original: Model, chosen: [Hole], drilled: Model, h
   joints.whole_if_equal(drilled.cubes.points(), holes.cubes_left(drilled, [hole]), before, after)
   prove holes.is_whole_with(original, chosen[..chosen.size])
   joints.whole_after_both(original.cubes.points(), before, after)
-  prove every count in 0..=chosen.size { (chosen + [hole])[..count] == chosen[..count] }
 }
 
 proof fn one_more_is_allowed(
@@ -54,8 +52,6 @@ proof fn one_more_is_allowed(
   } by {
     model.same_cells(other, drilled)
   }
-
-  prove every count in 0..=chosen.size { identical((chosen + [hole])[..count], chosen[..count]) }
 }
 
 // Each cell of a new hole drains by way of the next one, and the last by way of the outlet.
