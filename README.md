@@ -80,22 +80,36 @@ upward. The best orientation leaves the least resin after drilling, and then nee
 Places and slices always follow the file, counting from 1, whichever side is down.
 
 ## What's proved and what's tested
-Proved, for every model and orientation:
+Proved, for every model, orientation and limit on length:
 - A cell is counted as trapped exactly when it's empty and has no way out by moves sideways or
   downward, between empty cells that share a face. So liquid never passes an edge or a corner.
-- The resin that's left is found by that same rule, on the model with exactly the planned holes.
-- The drilled model has every visible cube. That's because drilling checks each cube on every run,
-  and would stop the program. That the planner never proposes such a hole is only tested.
+- The resin that's left is found by that same rule, on the model with exactly the planned holes. The
+  volumes before and after drilling count each trapped cell once.
+- The planner only proposes holes through hidden cubes, and the drilled model has every visible one.
+- After each hole, in the listed order, no piece of the model is split or gone.
+- When its turn comes, each hole leads sideways or downward from trapped resin, through a whole
+  wall, to a place that drains, and is no longer than the limit.
+- Resin is only left where the drilled model has no further hole that would meet all those rules.
+- Of the six plans, the best leaves the least resin. Ties go to the fewest holes, the fewest cubes
+  cut, the least resin before drilling, and then the earlier row of the table.
 
-Checked on every run, before anything is printed: the holes split no piece of the model, and remove
-none whole. That check is only tested.
+The proofs begin with the model as it was read, and end with the plans before they're put into
+words. They cover the runs that finish: that the program always ends, and never crashes, is only
+tested.
 
-Only tested, with examples and against a slow, plain version on random models: reading the file,
-telling chambers from cups, choosing the holes and the orientation, leaving resin only where no
-allowed hole is left, and the printed figures, places and slices. The holes are chosen one at a
-time, so they aren't always the fewest possible.
+Also checked on every run, before anything is printed: drilling cuts only hidden cubes, and the
+finished model has no piece that's split or gone. That count of the pieces is only tested.
+
+Only tested, with examples and against a slow, plain version on random models, with any side down:
+- Reading the file: which drawings are refused, and where each cube and its visible mark land.
+- The order of the holes: each is the lowest that's allowed, then the shortest, and then one that
+  points down. They're chosen one at a time, so they aren't always the fewest possible.
+- Telling chambers from cups, and each one's volume and lowest cell.
+- The report: its table, its figures and places, "downward" and "sideways", and the slices.
+
+The options and exit codes are tested with examples.
 
 ## Speed
-A hollow model of 200 cubes a side takes about 6 seconds and 450 MB. The slowest models have
-thousands of thin parts that meet only at their edges: a brush of 1,800 such rods, 60 cubes long,
-also takes about 6 seconds, and that grows steeply with its size.
+A hollow model of 200 cubes a side takes about 8 seconds and 450 MB. The slowest models have
+thousands of thin parts that meet only at their edges: a brush of 5,000 such rods, 100 cubes long,
+takes about 5 seconds, and one of 9,800 rods, 140 cubes long, about 16.
