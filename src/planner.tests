@@ -76,6 +76,25 @@ test "a key's five chambers get one hole each, in the floor, whichever side is d
   expect plan(key, down, none).map(hole => (hole.toward, hole.length)) == List.filled(5, (down, 1))
 }
 
+fn cubes_cut(model: Model, max_length: Int?) -> List<List<Point>> {
+  plan(model, :bottom, max_length).map(hole => hole.cubes())
+}
+
+test "a hole may open out at its side, where a visible cube is straight ahead" {
+  model = draw(["VVVV VVVV VVVV", "VV.V V.#V VVVV", "VVVV VVVV VVVV"])
+  expect cubes_cut(model, none) == [[at(2, 1, 1)]]
+}
+
+test "a hole may start at the resin's side, as it does in a stem that's off center" {
+  model = draw(["VVVV VVVV VVVV", "VV#V V.#V VVVV", "VVVV VVVV VVVV"])
+  expect cubes_cut(model, none) == [[at(2, 1, 1), at(2, 1, 0)]]
+}
+
+test "a hole ends where it breaks out, and doesn't go on as a groove along the surface" {
+  model = draw(["VVVVVV VVVVVV VVVVVV", "VV.... V.#### VVVVVV", "VVVVVV VVVVVV VVVVVV"])
+  expect cubes_cut(model, each(none, 1)) == [[at(2, 1, 1)]]
+}
+
 // Replays a plan on the plain version, which finds every hole that's allowed at each step.
 fn check_plan(model: Model, down: Side, max_length: Int?) {
   var shape = plain.shape_of(model)
