@@ -79,6 +79,38 @@ pub fn Shape.without(self, cut: [Point]) -> Shape {
   Shape { ..self, cubes: @cubes.difference(Set.of(cut)) }
 }
 
+// Returns every straight row of hidden cubes, wherever it is.
+pub fn Shape.hidden_rows(self) -> List<List<Point>> {
+  hidden = @cubes.difference(@visible)
+  var found = List<List<Point>>()
+  for first in hidden {
+    found.push([first])
+    for second in neighbors(first) { found.extend(rows_from(hidden, first, second)[1..]) }
+  }
+
+  found
+}
+
+// Returns the rows that start at `first` and head toward its neighbor `second`, shortest first.
+fn rows_from(cubes: Set<Point>, first: Point, second: Point) -> List<List<Point>> {
+  var found = List<List<Point>>(), row = List<Point>(), point = first
+  while cubes.has(point) {
+    row.push(point)
+    found.push(row)
+    point.column += second.column - first.column
+    point.row += second.row - first.row
+    point.layer += second.layer - first.layer
+  }
+
+  found
+}
+
+// Returns whether cutting these cubes would let out any liquid.
+pub fn Shape.is_drained_by(self, cut: [Point], wet: Set<Point>, down: Side) -> Bool {
+  cut.any(cube => neighbors(cube).any(next => wet.has(next)))
+    and not @without(cut).trapped(down).has_all(wet)
+}
+
 // A row of cubes, with an empty cell at each end.
 pub data Cut { inlet: Point, cubes: List<Point> }
 

@@ -141,3 +141,48 @@ test "a hole that's refused at first is made once another has made it safe" {
   check_plan(random_model(20226), :front, none)
   check_plan(random_model(29445), :right, none)
 }
+
+// The tests below don't say what a hole is. They cut rows of cubes, and see what runs out.
+
+fn shorter_parts(row: [Point]) -> List<List<Point>> {
+  var parts = List<List<Point>>()
+  for size in 1..row.size {
+    for start in 0..=row.size - size { parts.push(copy row[start..start + size]) }
+  }
+
+  parts
+}
+
+fn check_nothing_is_missed_or_wasted(model: Model, down: Side, max_length: Int?) {
+  var shape = plain.shape_of(model)
+  for cut in plan(model, down, max_length).map(hole => hole.cubes()) {
+    left = shape.without(cut).trapped(down)
+    for part in shorter_parts(cut) {
+      expect shape.without(part).trapped(down) != left or not shape.stays_whole(part)
+    }
+
+    shape = shape.without(cut)
+  }
+
+  wet = shape.trapped(down)
+  for row in shape.hidden_rows() {
+    if row.size > (max_length else row.size) or not shape.is_drained_by(row, wet, down) { continue }
+    has_spare_cubes = shorter_parts(row).any(part => shape.is_drained_by(part, wet, down))
+    expect has_spare_cubes or not shape.stays_whole(row)
+  }
+}
+
+test "no hole is longer than it needs to be, and no other row of cubes would safely drain more" (
+  seed: u64,
+  down: Side,
+  max_length: ShortLimit?,
+) {
+  check_nothing_is_missed_or_wasted(random_model(seed), down, max_length)
+}
+
+test "nothing is missed or wasted in many models, with each side down" {
+  down = each(Side.all)
+  for seed in 0..40 {
+    check_nothing_is_missed_or_wasted(random_model(u64(seed)), down, none)
+  }
+}
