@@ -21,8 +21,10 @@
 ## Other rules
 - Everything outside the model's box is open air, below it too, as if it stood on supports.
 - A cell that has any way out counts as drained. Surface tension and air pressure are ignored.
-- A hole is straight and one cube wide. It leads sideways or downward from a trapped cell, through
-  the whole wall, to a cell that drains. That may be in a pocket that an earlier hole drained.
+- A hole is a straight row of cubes, one cube wide, that leads sideways or downward. Trapped resin
+  flows into its first cube, and from its last to a cell that drains, by any face that liquid can
+  use. So it needn't cross a whole wall, and it may lead into a pocket that an earlier hole drained.
+- A hole of one cube is said to point the way that it comes out, and downward if it can.
 - The lowest resin is drained first, even where a hole higher up would be shorter. Within a level
   the shortest hole wins, and then one that points down.
 - If the lowest resin in a pocket can't be reached, a hole higher up drains as much as it can.

@@ -3,59 +3,20 @@ import ./joints
 import ./model { Model }
 import ./pieces
 
-// A straight hole, one cube wide, through a wall. `inlet` is the empty cell that it starts beside.
-pub data Hole { inlet: Point, toward: Side, length: Int }
+// A straight row of cubes to cut. Liquid may enter the first and leave the last by any face, so a
+// hole needn't cross a whole wall.
+pub data Hole { first: Point, toward: Side, length: Int }
 
-// Returns the hole that leads from this cell to the next empty one, or none if there's no wall on
-// that side, or if the hole would meet a visible cube.
-pub fn through_wall(model: Model, inlet: Point, toward: Side) -> Hole? {
-  claim if result is some(hole) {
-    hole.inlet == inlet and hole.toward == toward and crosses_wall(model, hole)
-  }
-
-  // No such hole is missed.
-  claim every hole: Hole {
-    if hole.inlet == inlet and hole.toward == toward and crosses_wall(model, hole) {
-      result == hole
-    }
-  }
-
-  var point = inlet.step(toward), length = 0
-  while model.at(point) is :hidden {
-    invariant length >= 0 and steps_to(inlet, toward, point) == length + 1
-    invariant every hole: Hole {
-      if hole.inlet == inlet and hole.toward == toward and crosses_wall(model, hole) {
-        hole.length >= length
-      }
-    }
-
-    invariant every other: Point {
-      if 1 <= steps_to(inlet, toward, other) <= length { model.at(other) is :hidden }
-    }
-
-    point = point.step(toward)
-    length += 1
-  }
-
-  if length > 0 and model.at(point) is :empty { Hole { inlet, toward, length } } else { none }
-}
-
-// Returns the cubes that the hole removes, starting at its inlet.
+// Returns the cubes that the hole removes, starting with the first.
 pub fn Hole.cubes(self) -> List<Point> {
   claim result.size == @length
-  claim every index, cube in result { steps_to(@inlet, @toward, cube) == index + 1 }
+  claim every index, cube in result { steps_to(@first, @toward, cube) == index }
   claim every point: Point { result.has(point) == @passes_through(point) }
 
-  List.filled_by(@length, index => @inlet.step(@toward, index + 1))
+  List.filled_by(@length, index => @first.step(@toward, index))
 }
 
-// Returns the empty cell where the hole comes out.
-pub fn Hole.outlet(self) -> Point { @inlet.step(@toward, @length + 1) }
-
-// Returns the hole that removes the same cubes, from the other end.
-pub fn Hole.reversed(self) -> Hole {
-  Hole { inlet: @outlet(), toward: @toward.opposite(), length: @length }
-}
+pub fn Hole.last(self) -> Point { @first.step(@toward, @length - 1) }
 
 // Returns the model with these holes in it. This checks the rules for itself too.
 pub fn drill(model: Model, holes: [Hole]) -> Model {
@@ -87,7 +48,7 @@ pub fn cut(edit model: Model, hole: Hole) {
   for index, cube in hole.cubes() {
     invariant every point: Point {
       model.at(point)
-        == if 1 <= steps_to(hole.inlet, hole.toward, point) <= index {
+        == if 0 <= steps_to(hole.first, hole.toward, point) < index {
           :empty
         } else {
           (old model).at(point)
@@ -103,7 +64,7 @@ pub fn cut(edit model: Model, hole: Hole) {
 
 // What a hole is, for the claims. This shares none of the code's tables of directions.
 
-// Returns how many steps toward this side lead to the point, or 0 if it isn't in line.
+// Returns how many steps toward this side lead to the point, or -1 if it isn't in line.
 pub spec fn steps_to(from: Point, side: Side, to: Point) -> Int {
   (columns, rows, layers) = (to.column - from.column, to.row - from.row, to.layer - from.layer)
   match side {
@@ -113,16 +74,16 @@ pub spec fn steps_to(from: Point, side: Side, to: Point) -> Int {
     :right if rows == 0 and layers == 0 => columns
     :back if columns == 0 and layers == 0 => -rows
     :front if columns == 0 and layers == 0 => rows
-    else => 0
+    else => -1
   }
 }
 
 pub spec fn Hole.passes_through(self, point: Point) -> Bool {
-  1 <= steps_to(@inlet, @toward, point) <= @length
+  0 <= steps_to(@first, @toward, point) < @length
 }
 
-pub spec fn Hole.comes_out_at(self, point: Point) -> Bool {
-  steps_to(@inlet, @toward, point) == @length + 1
+pub spec fn Hole.ends_at(self, point: Point) -> Bool {
+  steps_to(@first, @toward, point) == @length - 1
 }
 
 pub spec fn is_cut(holes: [Hole], point: Point) -> Bool {
@@ -132,13 +93,6 @@ pub spec fn is_cut(holes: [Hole], point: Point) -> Bool {
 pub spec fn is_hidden(model: Model, hole: Hole) -> Bool {
   every point: Point {
     if hole.passes_through(point) { model.at(point) is :hidden }
-  }
-}
-
-// The hole passes only through hidden cubes, and comes out in an empty cell.
-pub spec fn crosses_wall(model: Model, hole: Hole) -> Bool {
-  hole.length >= 1 and is_hidden(model, hole) and every point: Point {
-    if hole.comes_out_at(point) { model.at(point) is :empty }
   }
 }
 

@@ -1,4 +1,4 @@
-import ./holes
+import random
 import ./plain
 import ./samples { at, draw, random_model }
 
@@ -29,14 +29,14 @@ test "a cut is survived when the plain version counts as many pieces after it" (
   shape = plain.shape_of(model)
   before = plain.groups(shape.cubes).size
   expect count(model.cubes) == before
-  for inlet in shape.inside.difference(shape.cubes).keys().first_items(4) {
-    for hole in Side.all.filter_map(side => holes.through_wall(model, inlet, side)) {
-      after = plain.groups(shape.cubes.difference(Set.of(hole.cubes()))).size
-      expect survives_cut(model.cubes, hole.cubes()) == (after == before)
+  var cuts = shape.hidden_rows(), rng = random.new(seed)
+  rng.shuffle(edit cuts)
+  for cut in cuts.first_items(24) {
+    after = plain.groups(shape.cubes.difference(Set.of(cut))).size
+    expect survives_cut(model.cubes, cut) == (after == before)
 
-      var remaining = copy model.cubes
-      for cube in hole.cubes() { remaining.remove(cube) }
-      expect are_whole(model.cubes, remaining) == (after == before)
-    }
+    var remaining = copy model.cubes
+    for cube in cut { remaining.remove(cube) }
+    expect are_whole(model.cubes, remaining) == (after == before)
   }
 }

@@ -111,26 +111,31 @@ pub fn Shape.is_drained_by(self, cut: [Point], wet: Set<Point>, down: Side) -> B
     and not @without(cut).trapped(down).has_all(wet)
 }
 
-// A row of cubes, with an empty cell at each end.
-pub data Cut { inlet: Point, cubes: List<Point> }
+// A row of cubes, the trapped cell that flows into it, and whether it points down.
+pub data Cut { inlet: Point, cubes: List<Point>, is_downward: Bool }
 
-// Returns every cut that leads sideways or downward from a trapped cell to one that drains, and
-// has no visible cube. Some of them may split the model.
+// Returns every row of hidden cubes that liquid could run through, from a trapped cell to one that
+// drains. Some of them may split the model.
 pub fn Shape.draining_cuts(self, down: Side) -> List<Cut> {
   wet = @trapped(down)
+  hidden = @cubes.difference(@visible)
   var cuts = List<Cut>()
   for inlet in wet {
-    for first in neighbors(inlet).filter(next => height(next, down) <= height(inlet, down)) {
-      var cubes = List<Point>(), point = first
-      while @cubes.has(point) {
-        cubes.push(point)
-        point.column += first.column - inlet.column
-        point.row += first.row - inlet.row
-        point.layer += first.layer - inlet.layer
-      }
+    for first in moves(inlet, down) {
+      for ahead in moves(first, down) {
+        is_downward = height(ahead, down) < height(first, down)
+        for cubes in rows_from(hidden, first, ahead) {
+          // A single cube points the way that it comes out.
+          outlets: List<Point> = if cubes.size == 1 {
+            [ahead]
+          } else {
+            moves(cubes[cubes.size - 1], down)
+          }
 
-      if not cubes.is_empty() and not wet.has(point) and not @visible.has_any(Set.of(cubes)) {
-        cuts.push(Cut { inlet, cubes })
+          if outlets.any(outlet => not @cubes.has(outlet) and not wet.has(outlet)) {
+            cuts.push(Cut { inlet, cubes, is_downward })
+          }
+        }
       }
     }
   }
@@ -138,10 +143,13 @@ pub fn Shape.draining_cuts(self, down: Side) -> List<Cut> {
   cuts
 }
 
+fn moves(point: Point, down: Side) -> List<Point> {
+  neighbors(point).filter(next => height(next, down) <= height(point, down))
+}
+
 // The lowest cut should be made first, then the shortest, and then one that points down.
 pub fn Cut.priority(self, down: Side) -> (Int, Int, Bool) {
-  level = height(@inlet, down)
-  (level, @cubes.size, height(@cubes[0], down) == level)
+  (height(@inlet, down), @cubes.size, not @is_downward)
 }
 
 // Returns whether each piece would still be there, and in one part.

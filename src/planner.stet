@@ -3,6 +3,9 @@
 // Liquid never rises, so the planner works from the lowest level up. A hole there also drains all
 // that flows down to it, and gives the pockets beside and above it somewhere to drain to. Within a
 // level, it takes the shortest hole from a trapped cell to one that drains, again and again.
+//
+// A hole starts at each hidden cube that trapped liquid would flow into, and grows by one cube in
+// each of its turns, until it breaks out or another hole has drained that liquid.
 import ./cell_set { CellSet }
 import ./drainage
 import ./geometry { Point, Side }
@@ -20,9 +23,9 @@ type Planner {
   trapped: CellSet,
   down: Side,
   max_length: Int?,
-  candidates: Heap<Hole> = Heap(),
-  // The holes that would have split the model, listed under each of their cubes.
-  refused: Map<Point, List<Hole>> = Map(),
+  candidates: Heap<Candidate> = Heap(),
+  // The holes that have grown through each cube. They start again if a cell beside it drains.
+  watching: Map<Point, List<Hole>> = Map(),
   chosen: List<Hole> = [],
 }
   claim holes.can_be_cut(@original, @chosen)
@@ -30,6 +33,9 @@ type Planner {
   claim holes.is_drilled(@model, @original, @chosen)
   claim are_allowed(@original, @down, @max_length, @chosen)
   claim drainage.holds_the_trapped_cells(@trapped, @model, @down)
+
+// `level` is the height of the lowest trapped cell that flowed into the hole when it was offered.
+data Candidate { hole: Hole, level: Int }
 
 // Returns the holes in the order in which to make them.
 pub fn plan(model: Model, down: Side, max_length: Int?) -> List<Hole> {
@@ -70,61 +76,103 @@ fn Planner.run_round(edit self) {
 
   @offer_every_wall()
   down = @down
-  while @candidates.pop((a, b) => rank(a, down) < rank(b, down)) is some(hole) {
-    invariant if @chosen.size == old @chosen.size {
-      every allowed: Hole {
-        if is_allowed(@model, @down, @max_length, allowed) { @candidates.items().has(allowed) }
-      }
-    }
-
-    // Since it was offered, another hole may have drained its inlet or crossed its path.
-    is_current = @would_drain(hole) and holes.through_wall(@model, hole.inlet, hole.toward) == hole
-    if not is_current { continue }
-    if is_safe(@model, hole) { @choose(hole) } else { @refuse(hole) }
+  while @candidates.pop((a, b) => comes_before(a, b, down)) is some(candidate) {
+    @take_turn(candidate)
   }
 }
 
 fn Planner.offer_every_wall(edit self) {
-  claim identical(self, Planner { ..old self, candidates: @candidates })
-  claim every hole: Hole {
-    if is_allowed(@model, @down, @max_length, hole) { @candidates.items().has(hole) }
-  }
-
   flows = drainage.downstream(@down)
-  inlets = @trapped.filter(cell => flows.any(side => @model.cubes.has(cell.step(side))))
-  prove every hole: Hole {
-    if is_allowed(@model, @down, @max_length, hole) { inlets.has(hole.inlet) }
-  } by {
-    prove @trapped.has(hole.inlet) and flows.has(hole.toward)
-    prove hole.passes_through(hole.inlet.step(hole.toward))
-    prove @model.cubes.has(hole.inlet.step(hole.toward))
-  }
-
-  for done, inlet in inlets {
-    invariant identical(self, Planner { ..old self, candidates: @candidates })
-    invariant every hole: Hole {
-      if is_allowed(@model, @down, @max_length, hole) and inlets[..done].has(hole.inlet) {
-        @candidates.items().has(hole)
-      }
-    }
-
-    for at, side in flows {
-      invariant identical(self, Planner { ..old self, candidates: @candidates })
-      invariant every hole: Hole {
-        if is_allowed(@model, @down, @max_length, hole)
-            and (inlets[..done].has(hole.inlet)
-              or (hole.inlet == inlet and flows[..at].has(hole.toward))) {
-          @candidates.items().has(hole)
-        }
-      }
-
-      if holes.through_wall(@model, inlet, side) is some(hole) { @offer(hole) }
-    }
+  for first in @wet_walls() {
+    @offer_alone(first)
+    for toward in flows { @offer(Hole { first, toward, length: 2 }) }
   }
 }
 
+// Returns the hidden cubes that share a face with a trapped cell.
+fn Planner.wet_walls(self) -> List<Point> {
+  var walls = CellSet(@model.bounds())
+  for cell in @trapped.filter(cell => cell.neighbors().any(cube => @model.cubes.has(cube))) {
+    for cube in cell.neighbors() {
+      if @model.at(cube) is :hidden { walls.add(cube) }
+    }
+  }
+
+  walls.filter(_ => true)
+}
+
+// Offers a hole of just this cube, which points the way that it comes out.
+fn Planner.offer_alone(edit self, cube: Point) {
+  if @way_out(cube) is some(toward) { @offer(Hole { first: cube, toward, length: 1 }) }
+}
+
+fn Planner.offer(edit self, hole: Hole) {
+  if hole.length > (@max_length else hole.length) or @model.at(hole.last()) is not :hidden {
+    return
+  }
+
+  level = @inlet_level(hole.first) else return
+  down = @down
+  @candidates.push(Candidate { hole, level }, (a, b) => comes_before(a, b, down))
+}
+
+fn Planner.take_turn(edit self, candidate: Candidate) {
+  hole = candidate.hole
+
+  // Since it was offered, another hole may have drained its lowest inlet.
+  if @inlet_level(hole.first) != candidate.level {
+    @offer(hole)
+    return
+  }
+
+  if hole.length > 1 { @watch(hole) }
+  if @could_start_later(hole, candidate.level) { return }
+
+  if @would_drain(hole) and is_safe(@model, hole) {
+    @choose(hole)
+  } else if hole.length > 1 {
+    @offer(Hole { ..hole, length: hole.length + 1 })
+  }
+}
+
+fn Planner.watch(edit self, hole: Hole) {
+  for cube in [hole.first, hole.last()] {
+    @watching.get_or_insert(cube, []).push_unique(Hole { ..hole, length: 2 })
+  }
+}
+
+// Returns whether the hole has reached liquid that's as low as its own, so that one from there
+// would be better. It isn't if the first cube is a tip, which that hole would cut loose.
+fn Planner.could_start_later(self, hole: Hole, level: Int) -> Bool {
+  second = hole.first.step(hole.toward)
+  hole.length > 1
+    and @inlet_level(hole.last()) is some(later)
+    and later <= level
+    and hole.first.neighbors().any(cube => cube != second and @model.cubes.has(cube))
+}
+
+// Returns the height of the lowest trapped cell that would flow into this cube, if it were cut.
+fn Planner.inlet_level(self, cube: Point) -> Int? {
+  level = cube.height(@down)
+  if cube.neighbors().any(cell => @trapped.has(cell) and cell.height(@down) == level) {
+    return level
+  }
+
+  if @trapped.has(cube.step(@down, -1)) { level + 1 } else { none }
+}
+
+// Returns a side by which liquid would drain from this cube if it were cut, and down if it can.
+fn Planner.way_out(self, cube: Point) -> Side? {
+  if @drains(cube.step(@down)) { return @down }
+  Side.all.first_where(side => side != @down.opposite() and @drains(cube.step(side)))
+}
+
+fn Planner.drains(self, cell: Point) -> Bool {
+  not @model.cubes.has(cell) and not @trapped.has(cell)
+}
+
 fn is_safe(model: Model, hole: Hole) -> Bool {
-  proved require holes.crosses_wall(model, hole)
+  proved require hole.length >= 1, holes.is_hidden(model, hole)
   claim result == holes.is_whole_with(model, [hole])
 
   cut = hole.cubes()
@@ -132,23 +180,16 @@ fn is_safe(model: Model, hole: Hole) -> Bool {
   pieces.survives_cut(model.cubes, cut)
 }
 
-// Returns whether the hole is short enough, and would drain something.
+// Returns whether the hole is short enough, cuts only hidden cubes, and would drain something.
 fn Planner.would_drain(self, hole: Hole) -> Bool {
-  claim if holes.crosses_wall(@model, hole) { result == is_drain(@model, @down, @max_length, hole) }
+  claim result == is_drain(@model, @down, @max_length, hole)
 
-  if @max_length is some(limit) and hole.length > limit { return false }
-  hole.toward != @down.opposite() and @trapped.has(hole.inlet) and not @trapped.has(hole.outlet())
-}
-
-fn Planner.offer(edit self, hole: Hole) {
-  claim identical(self, Planner { ..old self, candidates: @candidates })
-  claim every other in (old @candidates).items() { @candidates.items().has(other) }
-  claim if is_allowed(@model, @down, @max_length, hole) { @candidates.items().has(hole) }
-
-  if not @would_drain(hole) { return }
-
-  down = @down
-  @candidates.push(hole, (a, b) => rank(a, down) < rank(b, down))
+  hole.length >= 1
+    and hole.length <= (@max_length else hole.length)
+    and hole.toward != @down.opposite()
+    and @inlet_level(hole.first) is not none
+    and @way_out(hole.last()) is not none
+    and hole.cubes().all(cube => @model.at(cube) is :hidden)
 }
 
 fn Planner.choose(edit self, hole: Hole) {
@@ -159,65 +200,68 @@ fn Planner.choose(edit self, hole: Hole) {
   @chosen.push(hole)
   holes.cut(edit @model, hole)
   cubes = hole.cubes()
-  proof hole_runs_dry(old @model, @model, @down, @max_length, hole, cubes, hole.outlet(), 0)
+  proof hole_runs_dry(old @model, @model, @down, @max_length, hole, cubes, 0)
   drained =
     drainage.drain_through(edit @trapped, cubes, @down, proof_only(old @model), proof_only(@model))
 
-  // Each cell that drains with the hole can be another hole's outlet.
-  sources = drainage.upstream(@down)
-  for outlet in drained {
-    for side in sources {
-      if holes.through_wall(@model, outlet, side) is some(hole_back) {
-        @offer(hole_back.reversed())
-      }
+  // Beside a cell that drains with the hole, another hole may now break out, or grow further. One
+  // that would have cut a part loose is safe if this hole has removed the last of that part.
+  for cell in drained {
+    for cube in cell.neighbors() {
+      if @model.at(cube) is :hidden { @reconsider(cube) }
     }
   }
-
-  @reconsider_beside(cubes)
 }
 
-fn Planner.refuse(edit self, hole: Hole) {
-  for cube in hole.cubes() { @refused.get_or_insert(cube, []).push_unique(hole) }
-}
-
-// A hole that would have cut a part loose is safe once other holes have removed that part. The last
-// of them takes a cube that's next to it.
-fn Planner.reconsider_beside(edit self, cut: [Point]) {
-  for cube in cut {
-    for side in Side.all {
-      if @refused.swap_remove(cube.step(side)) is some(waiting) {
-        for hole in waiting { @offer(hole) }
-      }
-    }
+fn Planner.reconsider(edit self, cube: Point) {
+  @offer_alone(cube)
+  if @watching.swap_remove(cube) is some(waiting) {
+    for hole in waiting { @offer(hole) }
   }
 }
 
 // The lowest hole comes first, then the shortest, and then one that points down. The rest only
 // breaks ties, in the order of the model's file.
-fn rank(hole: Hole, down: Side) -> (Int, Int, Bool, (Int, Int, Int, Int)) {
-  inlet = hole.inlet
-  place = (inlet.layer, inlet.row, inlet.column, Int(hole.toward))
-  (inlet.height(down), hole.length, hole.toward != down, place)
+inline fn comes_before(a: Candidate, b: Candidate, down: Side) -> Bool {
+  if a.level != b.level { return a.level < b.level }
+  if a.hole.length != b.hole.length { return a.hole.length < b.hole.length }
+  tie_breaker(a.hole, down) < tie_breaker(b.hole, down)
+}
+
+fn tie_breaker(hole: Hole, down: Side) -> (Bool, Int, Int, Int, Int) {
+  (hole.toward != down, hole.first.layer, hole.first.row, hole.first.column, Int(hole.toward))
 }
 
 // The rules for a hole, as the notes word them.
 
 pub spec fn is_allowed(model: Model, down: Side, max_length: Int?, hole: Hole) -> Bool {
-  holes.crosses_wall(model, hole)
-    and is_drain(model, down, max_length, hole)
-    and holes.is_whole_with(model, [hole])
+  is_drain(model, down, max_length, hole) and holes.is_whole_with(model, [hole])
 }
 
-// The hole is short enough, and leads sideways or downward from trapped liquid to a place that
-// drains.
+// The hole is a row of hidden cubes that's short enough, and doesn't rise. Trapped liquid can move
+// into its first cube, and from its last to a place that drains.
 pub spec fn is_drain(model: Model, down: Side, max_length: Int?, hole: Hole) -> Bool {
-  hole.length <= (max_length else hole.length)
+  1 <= hole.length <= (max_length else hole.length)
+    and holes.is_hidden(model, hole)
     and hole.toward != down.opposite()
-    and not model.cubes.has(hole.inlet)
-    and not drainage.can_drain(model, down, hole.inlet)
-    and every outlet: Point {
-      if hole.comes_out_at(outlet) { drainage.can_drain(model, down, outlet) }
+    and is_fed(model, down, hole.first)
+    and every last: Point {
+      if hole.ends_at(last) { leads_out(model, down, last) }
     }
+}
+
+pub spec fn is_fed(model: Model, down: Side, cube: Point) -> Bool {
+  any inlet: Point {
+    drainage.can_move(inlet, cube, down)
+      and not model.cubes.has(inlet)
+      and not drainage.can_drain(model, down, inlet)
+  }
+}
+
+pub spec fn leads_out(model: Model, down: Side, cube: Point) -> Bool {
+  any outlet: Point {
+    drainage.can_move(cube, outlet, down) and drainage.can_drain(model, down, outlet)
+  }
 }
 
 // Each hole is allowed in the model as the earlier ones have left it.

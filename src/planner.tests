@@ -1,10 +1,19 @@
 import ./plain { Cut, Shape }
 import ./samples { ShortLimit, at, draw, random_model }
 
+// Returns the hole that leads straight away from a trapped cell.
+fn straight(inlet: Point, toward: Side, length: Int) -> Hole {
+  Hole { first: inlet.step(toward), toward, length }
+}
+
+fn cubes_cut(model: Model, max_length: Int?) -> List<List<Point>> {
+  plan(model, :bottom, max_length).map(hole => hole.cubes())
+}
+
 test "a chamber gets one hole, and it's in the floor if no wall is thinner" {
   model = draw(["#### #### #### ####", "#### #..# #..# ####", "#### #### #### ####"])
-  expect plan(model, :bottom, none) == [Hole { inlet: at(1, 1, 1), toward: :bottom, length: 1 }]
-  expect plan(model, :right, none) == [Hole { inlet: at(2, 1, 1), toward: :right, length: 1 }]
+  expect plan(model, :bottom, none) == [straight(at(1, 1, 1), :bottom, 1)]
+  expect plan(model, :right, none) == [straight(at(2, 1, 1), :right, 1)]
 }
 
 test "a thin wall beats a thick floor" {
@@ -13,14 +22,13 @@ test "a thin wall beats a thick floor" {
     "V#V V#V V.# VVV",
     "VVV VVV VVV VVV",
   ])
-  expect plan(model, :bottom, none) == [Hole { inlet: at(1, 1, 2), toward: :right, length: 1 }]
+  expect plan(model, :bottom, none) == [straight(at(1, 1, 2), :right, 1)]
 }
 
 test "a longer hole that drains everything beats a shorter one higher up, within the limit" {
   model = draw(["VVV VVV VVV VVV VVV", "V#V V#V V.V V.# VVV", "VVV VVV VVV VVV VVV"])
-  expect plan(model, :bottom, each(none, 2))
-    == [Hole { inlet: at(1, 1, 2), toward: :bottom, length: 2 }]
-  expect plan(model, :bottom, 1) == [Hole { inlet: at(1, 1, 3), toward: :right, length: 1 }]
+  expect plan(model, :bottom, each(none, 2)) == [straight(at(1, 1, 2), :bottom, 2)]
+  expect plan(model, :bottom, 1) == [straight(at(1, 1, 3), :right, 1)]
 }
 
 test "a pocket with no way to the outside drains through its neighbor" {
@@ -29,10 +37,8 @@ test "a pocket with no way to the outside drains through its neighbor" {
     "VVV#V V.#.V VVVVV",
     "VVVVV VVVVV VVVVV",
   ])
-  expect plan(model, :bottom, none) == [
-    Hole { inlet: at(3, 1, 1), toward: :bottom, length: 1 },
-    Hole { inlet: at(1, 1, 1), toward: :right, length: 1 },
-  ]
+  expect plan(model, :bottom, none)
+    == [straight(at(3, 1, 1), :bottom, 1), straight(at(1, 1, 1), :right, 1)]
 }
 
 test "no hole leads into a pocket that can't drain" {
@@ -51,16 +57,52 @@ test "the shortest hole is passed over if a part hangs from its cube" {
     "VV.. #.##",
     ".... VVVV",
   ])
-  expect plan(model, :bottom, none) == [Hole { inlet: at(1, 1, 1), toward: :right, length: 2 }]
+  expect cubes_cut(model, none) == [[at(2, 1, 1)]]
+
+  // Here the cube at the far left hangs on, and the only other way out is longer.
+  longer = draw([
+    "..VVV ..VVV ..VVV",
+    ".VVVV V#.## ..VVV",
+    "..VVV .VVVV ..VVV",
+  ])
+  expect plan(longer, :bottom, none) == [straight(at(2, 1, 1), :right, 2)]
+}
+
+test "a hole goes on past where it breaks out, if the rest of its row would fall off" {
+  model = draw([
+    "VVV.. VVV.. VVV..",
+    "VVV.. V.### VVV..",
+    "VV... VV... VV...",
+  ])
+  expect plan(model, :bottom, none) == [straight(at(1, 1, 1), :right, 3)]
+  expect plan(model, :bottom, 2).is_empty()
 }
 
 test "a low hole is made as soon as it's safe, which saves a hole higher up" {
   // The lowest hole would cut loose the cube above it, until another hole has removed that cube.
   model = draw(["VVVVV VVVVV VVVV. VVV..", "VVVVV V...# V.V.# #.V..", "VVVVV VVVVV VVVV. VVV.."])
-  expect plan(model, :bottom, none) == [
-    Hole { inlet: at(3, 1, 2), toward: :right, length: 1 },
-    Hole { inlet: at(3, 1, 1), toward: :right, length: 1 },
-  ]
+  expect plan(model, :bottom, none)
+    == [straight(at(3, 1, 2), :right, 1), straight(at(3, 1, 1), :right, 1)]
+}
+
+test "the same holds for a longer hole, if the part hangs from its first cube" {
+  model = draw([
+    "VVVVVV VVVVVV VVVV.. VVV...",
+    "VVVVVV V...## V.V.#. #.V...",
+    "VVVVVV VVVVVV VVVV.. VVV...",
+  ])
+  expect cubes_cut(model, none) == [[at(4, 1, 2)], [at(4, 1, 1), at(5, 1, 1)]]
+}
+
+test "a hole takes the whole of a pin that would otherwise fall into the chamber" {
+  model = draw([
+    "VVVVV VVVVV VVVVV VVVVV VVVVV",
+    "VVVVV V...V V...V V...V VVVVV",
+    "VVVVV V...V V.### V...V VVVVV",
+    "VVVVV V...V V...V V...V VVVVV",
+    "VVVVV VVVVV VVVVV VVVVV VVVVV",
+  ])
+  expect cubes_cut(model, none) == [[at(2, 2, 2), at(3, 2, 2), at(4, 2, 2)]]
 }
 
 test "a key's five chambers get one hole each, in the floor, whichever side is down" {
@@ -74,10 +116,6 @@ test "a key's five chambers get one hole each, in the floor, whichever side is d
   ])
   down = each(Side.all)
   expect plan(key, down, none).map(hole => (hole.toward, hole.length)) == List.filled(5, (down, 1))
-}
-
-fn cubes_cut(model: Model, max_length: Int?) -> List<List<Point>> {
-  plan(model, :bottom, max_length).map(hole => hole.cubes())
 }
 
 test "a hole may open out at its side, where a visible cube is straight ahead" {
@@ -99,15 +137,17 @@ test "a hole ends where it breaks out, and doesn't go on as a groove along the s
 fn check_plan(model: Model, down: Side, max_length: Int?) {
   var shape = plain.shape_of(model)
   for hole in plan(model, down, max_length) {
-    made = Cut { inlet: hole.inlet, cubes: hole.cubes() }
     cuts = shape.draining_cuts(down)
-    expect cuts.has(made) and is_allowed(shape, made, max_length)
+    matches =
+      cuts.filter(cut => cut.cubes == hole.cubes() and cut.is_downward == (hole.toward == down))
+    made = matches.min_by(cut => cut.priority(down)) else panic("the hole drains nothing")
+    expect is_allowed(shape, made, max_length)
     for better in cuts.filter(cut => cut.priority(down) < made.priority(down)) {
       expect not is_allowed(shape, better, max_length)
     }
 
     shape = shape.without(made.cubes)
-    expect not shape.trapped(down).has(hole.inlet)
+    expect not shape.trapped(down).has(made.inlet)
   }
 
   for cut in shape.draining_cuts(down) { expect not is_allowed(shape, cut, max_length) }
@@ -140,6 +180,17 @@ test "a hole that's refused at first is made once another has made it safe" {
   check_plan(random_model(5434), :bottom, none)
   check_plan(random_model(20226), :front, none)
   check_plan(random_model(29445), :right, none)
+}
+
+test "the order holds where a growing hole meets other resin, or another hole" {
+  // A search found these models. In the first, the hole passes under higher resin.
+  check_plan(random_model(404), :right, none)
+
+  // Another hole gives it a way out.
+  check_plan(random_model(1814), :bottom, none)
+
+  // Another hole drains its lowest inlet, but not the one above it.
+  check_plan(random_model(74251), :bottom, none)
 }
 
 // The tests below don't say what a hole is. They cut rows of cubes, and see what runs out.

@@ -62,21 +62,24 @@ proof fn hole_runs_dry(
   max_length: Int?,
   hole: Hole,
   cubes: [Point],
-  outlet: Point,
   from: Int,
 ) {
-  require is_drain(before, down, max_length, hole),
-    drainage.is_without(after, before, cubes),
-    hole.comes_out_at(outlet)
+  require is_drain(before, down, max_length, hole), drainage.is_without(after, before, cubes)
   require cubes.size == hole.length, 0 <= from <= cubes.size
-  require every index, cube in cubes { holes.steps_to(hole.inlet, hole.toward, cube) == index + 1 }
+  require every index, cube in cubes { holes.steps_to(hole.first, hole.toward, cube) == index }
   claim every index in from..cubes.size { drainage.can_drain(after, down, cubes[index]) }
   decreases cubes.size - from
 
   if from < cubes.size {
-    hole_runs_dry(before, after, down, max_length, hole, cubes, outlet, from + 1)
+    hole_runs_dry(before, after, down, max_length, hole, cubes, from + 1)
     drainage.still_drains(before, after, cubes, down)
-    drainage.drains_by_way_of(after, down, cubes[from], cubes.get(from + 1) else outlet)
+    prove every next: Point {
+      if drainage.can_move(cubes[from], next, down) and drainage.can_drain(after, down, next) {
+        drainage.can_drain(after, down, cubes[from])
+      }
+    } by {
+      drainage.drains_by_way_of(after, down, cubes[from], next)
+    }
   }
 }
 

@@ -74,7 +74,7 @@ fn list_holes(outcome: Outcome) -> Text {
 
 fn describe_hole(hole: Hole, down: Side) -> Text {
   slope = if hole.toward == down { "downward" } else { "sideways" }
-  first_cube = place(hole.inlet.step(hole.toward))
+  first_cube = place(hole.first)
   "Cut {hole.length.with_noun("cube")} from {first_cube}, toward the {hole.toward.name} ({slope})."
 }
 
