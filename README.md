@@ -87,8 +87,8 @@ Proved, for every model, orientation and limit on length:
   volumes before and after drilling count each trapped cell once.
 - The planner only proposes holes through hidden cubes, and the drilled model has every visible one.
 - After each hole, in the listed order, no piece of the model is split or gone.
-- When its turn comes, each hole leads sideways or downward from trapped resin, through a whole
-  wall, to a place that drains, and is no longer than the limit.
+- When its turn comes, each hole is a straight row, sideways or downward, that's no longer than the
+  limit. Trapped resin can flow into its first cube, and from its last to a place that drains.
 - Resin is only left where the drilled model has no further hole that would meet all those rules.
 - Of the six plans, the best leaves the least resin. Ties go to the fewest holes, the fewest cubes
   cut, the least resin before drilling, and then the earlier row of the table.
@@ -103,7 +103,8 @@ finished model has no piece that's split or gone. That count of the pieces is on
 Only tested, with examples and against a slow, plain version on random models, with any side down:
 - Reading the file: which drawings are refused, and where each cube and its visible mark land.
 - The order of the holes: each is the lowest that's allowed, then the shortest, and then one that
-  points down. They're chosen one at a time, so they aren't always the fewest possible.
+  points down. None has a cube that it could do without. They're chosen one at a time, so they
+  aren't always the fewest possible.
 - Telling chambers from cups, and each one's volume and lowest cell.
 - The report: its table, its figures and places, "downward" and "sideways", and the slices.
 

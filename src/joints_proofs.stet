@@ -211,6 +211,55 @@ pub proof fn whole_after_both(
   }
 }
 
+// A model that's whole stays so if some cubes are put back, and are joined to one that's there.
+pub proof fn whole_with_more(
+  before: SpecSet<Point>,
+  fewer: SpecSet<Point>,
+  more: SpecSet<Point>,
+  holder: Point,
+) {
+  require before.has_all(more), more.has_all(fewer), stays_whole(before, fewer), fewer.has(holder)
+  require every cube: Point {
+    if more.has(cube) and not fewer.has(cube) { are_joined(more, cube, holder) }
+  }
+
+  claim stays_whole(before, more)
+
+  prove every a: Point {
+    every b: Point {
+      if more.has(a) and more.has(b) and are_joined(before, a, b) { are_joined(more, a, b) }
+    }
+  } by {
+    spec near_a = if fewer.has(a) { a } else { holder }
+    spec near_b = if fewer.has(b) { b } else { holder }
+    joins_itself(more, a)
+    joins_itself(more, b)
+    same_pieces(more, before, a, near_a, b, near_b)
+    prove are_joined(fewer, near_a, near_b)
+    joins_both_ways(fewer, more, near_a, near_b)
+    same_pieces(more, more, a, near_a, b, near_b)
+  }
+}
+
+proof fn same_pieces(
+  few: SpecSet<Point>,
+  many: SpecSet<Point>,
+  a: Point,
+  near_a: Point,
+  b: Point,
+  near_b: Point,
+) {
+  require many.has_all(few), are_joined(few, a, near_a), are_joined(few, b, near_b)
+  claim are_joined(many, a, b) == are_joined(many, near_a, near_b)
+
+  join_the_same(few, many, a, near_a, b)
+  join_the_same(few, many, b, near_b, near_a)
+  if are_joined(many, near_a, b) { joins_both_ways(many, many, near_a, b) }
+  if are_joined(many, near_b, near_a) { joins_both_ways(many, many, near_b, near_a) }
+  if are_joined(many, near_a, near_b) { joins_both_ways(many, many, near_a, near_b) }
+  if are_joined(many, b, near_a) { joins_both_ways(many, many, b, near_a) }
+}
+
 // It makes no difference how the two sets were built.
 pub proof fn whole_if_equal(
   before: SpecSet<Point>,

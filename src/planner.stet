@@ -8,7 +8,7 @@
 // each of its turns, until it breaks out or another hole has drained that liquid.
 import ./cell_set { CellSet }
 import ./drainage
-import ./geometry { Point, Side }
+import ./geometry { Point, Side, share_a_face }
 import ./holes { Hole }
 import ./joints
 import ./model { Model }
@@ -77,23 +77,89 @@ fn Planner.run_round(edit self) {
   @offer_every_wall()
   down = @down
   while @candidates.pop((a, b) => comes_before(a, b, down)) is some(candidate) {
+    invariant @chosen.size >= old @chosen.size
+    invariant if @chosen.size == old @chosen.size {
+      every needed: Hole {
+        if is_needed(@model, @down, @max_length, needed) {
+          will_try(@candidates.items(), needed, @down)
+        }
+      }
+    }
+
     @take_turn(candidate)
   }
+
+  proof if @chosen.size == old @chosen.size { none_left_if_none_needed(@model, @down, @max_length) }
 }
 
 fn Planner.offer_every_wall(edit self) {
-  flows = drainage.downstream(@down)
-  for first in @wet_walls() {
-    @offer_alone(first)
-    for toward in flows { @offer(Hole { first, toward, length: 2 }) }
+  claim @only_offered(old self)
+  claim every needed: Hole {
+    if is_needed(@model, @down, @max_length, needed) {
+      will_try(@candidates.items(), needed, @down)
+    }
+  }
+
+  walls = @wet_walls()
+  for done, first in walls {
+    invariant @only_offered(old self)
+    invariant every needed: Hole {
+      if is_needed(@model, @down, @max_length, needed) and walls[..done].has(needed.first) {
+        will_try(@candidates.items(), needed, @down)
+      }
+    }
+
+    @offer_from(first)
+  }
+}
+
+fn Planner.offer_from(edit self, first: Point) {
+  claim @only_offered(old self)
+  claim every needed: Hole {
+    if is_needed(@model, @down, @max_length, needed) and needed.first == first {
+      will_try(@candidates.items(), needed, @down)
+    }
+  }
+
+  @offer_alone(first)
+  for done, toward in Side.all {
+    invariant @only_offered(old self)
+    invariant every needed: Hole {
+      if is_needed(@model, @down, @max_length, needed)
+          and needed.first == first
+          and (needed.length == 1 or Side.all[..done].has(needed.toward)) {
+        will_try(@candidates.items(), needed, @down)
+      }
+    }
+
+    if toward != @down.opposite() { @offer(Hole { first, toward, length: 2 }) }
   }
 }
 
 // Returns the hidden cubes that share a face with a trapped cell.
 fn Planner.wet_walls(self) -> List<Point> {
+  claim every cube: Point {
+    if @model.at(cube) is :hidden and is_fed(@model, @down, cube) { result.has(cube) }
+  }
+
+  inlets = @trapped.filter(cell => cell.neighbors().any(cube => @model.cubes.has(cube)))
   var walls = CellSet(@model.bounds())
-  for cell in @trapped.filter(cell => cell.neighbors().any(cube => @model.cubes.has(cube))) {
-    for cube in cell.neighbors() {
+  for done, inlet in inlets {
+    invariant every cube: Point {
+      if @model.at(cube) is :hidden and any cell in inlets[..done] { share_a_face(cell, cube) } {
+        walls.has(cube)
+      }
+    }
+
+    spec before = walls
+    neighbors = inlet.neighbors()
+    for at, cube in neighbors {
+      invariant every other: Point {
+        if before.has(other) or (@model.at(other) is :hidden and neighbors[..at].has(other)) {
+          walls.has(other)
+        }
+      }
+
       if @model.at(cube) is :hidden { walls.add(cube) }
     }
   }
@@ -103,10 +169,26 @@ fn Planner.wet_walls(self) -> List<Point> {
 
 // Offers a hole of just this cube, which points the way that it comes out.
 fn Planner.offer_alone(edit self, cube: Point) {
+  claim @only_offered(old self)
+  claim every needed: Hole {
+    if is_needed(@model, @down, @max_length, needed)
+        and needed.first == cube
+        and needed.length == 1 {
+      will_try(@candidates.items(), needed, @down)
+    }
+  }
+
   if @way_out(cube) is some(toward) { @offer(Hole { first: cube, toward, length: 1 }) }
 }
 
 fn Planner.offer(edit self, hole: Hole) {
+  claim @only_offered(old self)
+  claim every needed: Hole {
+    if is_needed(@model, @down, @max_length, needed) and grows_into(hole, needed, @down) {
+      will_try(@candidates.items(), needed, @down)
+    }
+  }
+
   if hole.length > (@max_length else hole.length) or @model.at(hole.last()) is not :hidden {
     return
   }
@@ -117,6 +199,16 @@ fn Planner.offer(edit self, hole: Hole) {
 }
 
 fn Planner.take_turn(edit self, candidate: Candidate) {
+  claim @chosen.size > old @chosen.size or @only_offered(old self)
+  claim if @chosen.size == old @chosen.size {
+    every needed: Hole {
+      if is_needed(@model, @down, @max_length, needed)
+          and grows_into(candidate.hole, needed, @down) {
+        will_try(@candidates.items(), needed, @down)
+      }
+    }
+  }
+
   hole = candidate.hole
 
   // Since it was offered, another hole may have drained its lowest inlet.
@@ -126,11 +218,16 @@ fn Planner.take_turn(edit self, candidate: Candidate) {
   }
 
   if hole.length > 1 { @watch(hole) }
-  if @could_start_later(hole, candidate.level) { return }
+  if @could_start_later(hole, candidate.level) {
+    proof nothing_longer_is_needed(@model, @down, @max_length, hole)
+    return
+  }
 
   if @would_drain(hole) and is_safe(@model, hole) {
     @choose(hole)
-  } else if hole.length > 1 {
+  } else if hole.length == 1 {
+    proof single_cube_is_refused(@model, @down, @max_length, hole)
+  } else {
     @offer(Hole { ..hole, length: hole.length + 1 })
   }
 }
@@ -144,6 +241,12 @@ fn Planner.watch(edit self, hole: Hole) {
 // Returns whether the hole has reached liquid that's as low as its own, so that one from there
 // would be better. It isn't if the first cube is a tip, which that hole would cut loose.
 fn Planner.could_start_later(self, hole: Hole, level: Int) -> Bool {
+  claim if result {
+    hole.length > 1 and is_held(@model, hole) and every last: Point {
+      if hole.ends_at(last) { is_fed(@model, @down, last) }
+    }
+  }
+
   second = hole.first.step(hole.toward)
   hole.length > 1
     and @inlet_level(hole.last()) is some(later)
@@ -153,6 +256,8 @@ fn Planner.could_start_later(self, hole: Hole, level: Int) -> Bool {
 
 // Returns the height of the lowest trapped cell that would flow into this cube, if it were cut.
 fn Planner.inlet_level(self, cube: Point) -> Int? {
+  claim (result is not none) == is_fed(@model, @down, cube)
+
   level = cube.height(@down)
   if cube.neighbors().any(cell => @trapped.has(cell) and cell.height(@down) == level) {
     return level
@@ -163,6 +268,9 @@ fn Planner.inlet_level(self, cube: Point) -> Int? {
 
 // Returns a side by which liquid would drain from this cube if it were cut, and down if it can.
 fn Planner.way_out(self, cube: Point) -> Side? {
+  claim (result is not none) == leads_out(@model, @down, cube)
+  claim result != @down.opposite()
+
   if @drains(cube.step(@down)) { return @down }
   Side.all.first_where(side => side != @down.opposite() and @drains(cube.step(side)))
 }
@@ -194,6 +302,7 @@ fn Planner.would_drain(self, hole: Hole) -> Bool {
 
 fn Planner.choose(edit self, hole: Hole) {
   proved require is_allowed(@model, @down, @max_length, hole)
+  claim @chosen.size == old @chosen.size + 1
 
   proof whole_after_one_more(@original, @chosen, @model, hole)
   proof one_more_is_allowed(@original, @down, @max_length, @chosen, @model, hole)
@@ -214,6 +323,8 @@ fn Planner.choose(edit self, hole: Hole) {
 }
 
 fn Planner.reconsider(edit self, cube: Point) {
+  claim @only_offered(old self)
+
   @offer_alone(cube)
   if @watching.swap_remove(cube) is some(waiting) {
     for hole in waiting { @offer(hole) }
