@@ -109,6 +109,11 @@ test "a hole is called downward or sideways by how the model stands on the print
   expect write(bead, :left, none).contains("No hole can be made.")
 }
 
+test "resin that's walled in by loose cubes is blamed on losing a piece" {
+  six_loose_cubes = draw(["... .#. ...", ".#. #.# .#.", "... .#. ..."])
+  expect write(six_loose_cubes, none, each(none, 1)).contains("remove a whole piece")
+}
+
 test "the table is the same for any side down, and marks the side whose plan is the default" (
   seed: u64,
   down: Side,
