@@ -114,6 +114,37 @@ test "resin that's walled in by loose cubes is blamed on losing a piece" {
   expect write(six_loose_cubes, none, each(none, 1)).contains("remove a whole piece")
 }
 
+// Each cut that would drain more has to do one of the things that the report warns of.
+fn check_reasons(model: Model, down: Side, max_length: Int?) {
+  report = write(model, down, max_length)
+  made = report.lines().filter(line => line.contains(". Cut ")).flat_map(line => cubes_to_cut(line))
+  shape = plain.shape_of(model).without(made)
+  for cut in Shape { ..shape, visible: Set() }.draining_cuts(down) {
+    remains =
+      plain.groups(shape.cubes).map(piece => plain.groups(piece.difference(Set.of(cut.cubes))).size)
+    reasons = [
+      (shape.visible.has_any(Set.of(cut.cubes)), "cut a visible cube"),
+      (remains.any(parts => parts > 1), "split the model"),
+      (remains.has(0), "remove a whole piece"),
+      (cut.cubes.size > (max_length else cut.cubes.size), "be longer than"),
+    ]
+    expect reasons.any(((applies, words)) => applies and report.contains(words))
+  }
+}
+
+test "the reasons given for resin that's left cover every hole that would drain it" (
+  seed: u64,
+  down: Side,
+  max_length: ShortLimit?,
+) {
+  check_reasons(random_model(seed), down, max_length)
+}
+
+test "the reasons hold where a loose piece is in the way" {
+  // A search found this model.
+  check_reasons(random_model(1196), :bottom, none)
+}
+
 test "the table is the same for any side down, and marks the side whose plan is the default" (
   seed: u64,
   down: Side,
