@@ -80,7 +80,7 @@ test "--max-length can leave resin behind, and the report says where" with scena
     Recounted, the drilled model traps 1 cell of resin:
       A cup of 1 cell, lowest at layer 3, row 2, column 2.
     Any straight hole sideways or down from there to a place that drains would
-    cut a visible cube, split the model or be longer than 1 cube.
+    cut a visible cube, split the model, remove a whole piece or be longer than 1 cube.
     """
   with_tool(() => {
     report = run_command("jar --down bottom --max-length 1").stdout
@@ -96,7 +96,7 @@ test "a chamber that's visible all over gets no hole" with scenarios {
     Recounted, the drilled model traps 1 cell of resin:
       A sealed chamber of 1 cell, lowest at layer 2, row 2, column 2.
     Any straight hole sideways or down from there to a place that drains would
-    cut a visible cube or split the model.
+    cut a visible cube, split the model or remove a whole piece.
     """
   bead = "VVV\nVVV\nVVV\n\nVVV\nV.V\nVVV\n\nVVV\nVVV\nVVV\n"
   with_tool(() => {

@@ -84,9 +84,9 @@ fn describe_remains(outcome: Outcome, max_length: Int?) -> Text {
   if volume == 0 { return "{opening} no resin.\n" }
 
   obstacles = if max_length is some(limit) {
-    "cut a visible cube, split the model or be longer than {limit.with_noun("cube")}"
+    "cut a visible cube, split the model, remove a whole piece or be longer than {limit.with_noun("cube")}"
   } else {
-    "cut a visible cube or split the model"
+    "cut a visible cube, split the model or remove a whole piece"
   }
 
   "{opening} {volume.with_noun("cell")} of resin:\n{list_pockets(outcome.after.pockets)}"
