@@ -22,6 +22,10 @@ test "a mistake is reported with its place" {
   expect parse("#\n#\n\n#\n") fails :uneven_layer(4, 1, 2)
 }
 
+test "rows that end in a bare carriage return aren't lost in a comment" {
+  expect parse("### ; the floor\r###\r\r###\r#.#\r") fails _
+}
+
 table Piece | text: Str {
   hidden    | "#"
   visible   | "V"
