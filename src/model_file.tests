@@ -103,3 +103,23 @@ test "every cell of a box lands in its place, whatever comments and spaces are a
   expect rows_of(parse(file)) == drawn
   expect rows_of(parse(file.trim_end())) == drawn
 }
+
+table LineEnd | text: Str {
+  unix        | "\n"
+  windows     | "\r\n"
+  old_mac     | "\r"
+}
+
+test "however its lines end, a drawing is refused or read with all its rows" (
+  first: (Bool, LineEnd),
+  rest: List<(Bool, LineEnd)>,
+) {
+  rows = [first] + rest
+  file = rows.map(((has_comment, end)) => "#{if has_comment { " ; a row" } else { "" }}{end.text}")
+  model = parse(file.join("")) catch _ {
+    expect rows.any(((_, end)) => end is :old_mac)
+    return
+  }
+
+  expect model.cubes.count() == rows.size
+}
