@@ -34,3 +34,4 @@
   before drilling, and then by their order in the table.
 - Slices leave out the layers that have no resin and no hole.
 - A line with only a comment doesn't start a new layer. Spaces may end a row, but not begin one.
+- Lines end with LF or CR LF. A CR in the middle of a line is refused, even in a comment.

@@ -21,6 +21,7 @@ test "a mistake in the model exits with 1, and says where it is" with scenarios 
     for (input, message) in [
       ("", "the model has no layers"),
       ("#x", "line 1, column 2: expected #, V or ."),
+      ("#\r#", "line 1, column 2: lines have to end with LF or CR LF, and not CR alone"),
       ("##\n#", "line 2: this row has 1 cell, but the first has 2"),
       ("#\n\n#\n#", "line 3: this layer has 2 rows, but the first has 1"),
     ] {

@@ -7,6 +7,7 @@ import ./model { Cell, Model }
 pub type Mistake =
   | no_layers
   | unknown_symbol(line: Int, column: Int)
+  | bare_carriage_return(line: Int, column: Int)
   | uneven_row(line: Int, columns: Int, expected: Int)
   | uneven_layer(line: Int, rows: Int, expected: Int)
 
@@ -14,6 +15,8 @@ pub fn Mistake.message(self) -> Text {
   match self {
     :no_layers => "the model has no layers"
     :unknown_symbol(line, column) => "line {line}, column {column}: expected #, V or ."
+    :bare_carriage_return(line, column) =>
+      "line {line}, column {column}: lines have to end with LF or CR LF, and not CR alone"
     :uneven_row(line, columns, expected) =>
       "line {line}: this row has {columns.with_noun("cell")}, but the first has {expected}"
     :uneven_layer(line, rows, expected) =>
@@ -46,6 +49,10 @@ fn read_layers(file: [u8]) -> List<List<Row>> {
   var layers = List<List<Row>>(), line = 0, starts_layer = true
   for text in file.split('\n') {
     line += 1
+
+    // An editor may show this as the end of a line, so a comment mustn't run on past it.
+    if text.trim_end().find('\r') is some(at) { fail Mistake.bare_carriage_return(line, at + 1) }
+
     (before_comment, comment) = text.cut(';')
     symbols = before_comment.trim_end()
     if symbols.is_empty() {

@@ -23,7 +23,7 @@ test "a mistake is reported with its place" {
 }
 
 test "rows that end in a bare carriage return aren't lost in a comment" {
-  expect parse("### ; the floor\r###\r\r###\r#.#\r") fails _
+  expect parse("### ; the floor\r###\r\r###\r#.#\r") fails :bare_carriage_return(1, 16)
 }
 
 table Piece | text: Str {
