@@ -134,6 +134,7 @@ pub proof fn safe_cut(cubes: SpecSet<Point>, cut: [Point], anchor: Point) {
         if part.has(x) and cubes.has(y) and share_a_face(x, y) { part.has(y) }
       }
     } by {
+      // A step into the cut, or out of it, goes by way of the anchor instead.
       if cut.has(x) and not cut.has(y) {
         join_the_same(after, after, y, anchor, b)
       } else if cut.has(y) and not cut.has(x) {
@@ -232,10 +233,7 @@ pub proof fn whole_with_more(
   } by {
     spec near_a = if fewer.has(a) { a } else { holder }
     spec near_b = if fewer.has(b) { b } else { holder }
-    joins_itself(more, a)
-    joins_itself(more, b)
     same_pieces(more, before, a, near_a, b, near_b)
-    prove are_joined(fewer, near_a, near_b)
     joins_both_ways(fewer, more, near_a, near_b)
     same_pieces(more, more, a, near_a, b, near_b)
   }
@@ -252,6 +250,7 @@ proof fn same_pieces(
   require many.has_all(few), are_joined(few, a, near_a), are_joined(few, b, near_b)
   claim are_joined(many, a, b) == are_joined(many, near_a, near_b)
 
+  // Each end is swapped for the cube near it in turn.
   join_the_same(few, many, a, near_a, b)
   join_the_same(few, many, b, near_b, near_a)
   if are_joined(many, near_a, b) { joins_both_ways(many, many, near_a, b) }

@@ -77,7 +77,6 @@ fn Planner.run_round(edit self) {
   @offer_every_wall()
   down = @down
   while @candidates.pop((a, b) => comes_before(a, b, down)) is some(candidate) {
-    invariant @chosen.size >= old @chosen.size
     invariant if @chosen.size == old @chosen.size {
       every needed: Hole {
         if is_needed(@model, @down, @max_length, needed) {
@@ -102,7 +101,6 @@ fn Planner.offer_every_wall(edit self) {
 
   walls = @wet_walls()
   for done, first in walls {
-    invariant @only_offered(old self)
     invariant every needed: Hole {
       if is_needed(@model, @down, @max_length, needed) and walls[..done].has(needed.first) {
         will_try(@candidates.items(), needed, @down)
@@ -123,7 +121,6 @@ fn Planner.offer_from(edit self, first: Point) {
 
   @offer_alone(first)
   for done, toward in Side.all {
-    invariant @only_offered(old self)
     invariant every needed: Hole {
       if is_needed(@model, @down, @max_length, needed)
           and needed.first == first

@@ -73,11 +73,7 @@ proof fn hole_runs_dry(
   if from < cubes.size {
     hole_runs_dry(before, after, down, max_length, hole, cubes, from + 1)
     drainage.still_drains(before, after, cubes, down)
-    if from + 1 < cubes.size {
-      prove drainage.can_move(cubes[from], cubes[from + 1], down)
-    } else {
-      prove hole.ends_at(cubes[from]) and leads_out(before, down, cubes[from])
-    }
+    if from + 1 < cubes.size { prove drainage.can_move(cubes[from], cubes[from + 1], down) }
 
     prove every next: Point {
       if drainage.can_move(cubes[from], next, down) and drainage.can_drain(after, down, next) {
@@ -86,8 +82,6 @@ proof fn hole_runs_dry(
     } by {
       drainage.drains_by_way_of(after, down, cubes[from], next)
     }
-
-    prove drainage.can_drain(after, down, cubes[from])
   }
 }
 
@@ -180,16 +174,14 @@ proof fn nothing_longer_is_needed(model: Model, down: Side, max_length: Int?, ho
     if grows_into(hole, longer, down) and is_drain(model, down, max_length, longer) {
       stays_in_the_box(model, longer, hole.length - 1)
       prove hole.ends_at(hole.last()) and longer.passes_through(hole.last())
-      prove is_held(model, longer)
     }
   }
 }
 
+// A hidden hole is inside the model's box, so stepping along it can't overflow.
 proof fn stays_in_the_box(model: Model, hole: Hole, steps: Int) {
   require holes.is_hidden(model, hole), 0 <= steps < hole.length
   claim model.bounds().has(hole.first) and steps < 1 << 57
-  prove hole.passes_through(hole.first)
-  prove model.at(hole.first) is :hidden
 
   if steps >= 1 << 57 {
     prove hole.passes_through(hole.first.step(hole.toward, 1 << 57))
@@ -267,7 +259,6 @@ proof fn stays_held(model: Model, hole: Hole, rest: Hole, holder: Point, cube: P
     joints.joins_itself(left, holder)
     joints.joins_by_way_of(left, cube, holder, holder)
   } else {
-    prove model.at(cube) is :hidden
     spec before = cube.step(hole.toward, -1)
     stays_held(model, hole, rest, holder, before)
     joints.joins_by_way_of(left, cube, before, holder)
