@@ -6,14 +6,7 @@ import ./model { Model }
 
 part drainage_proofs
 
-// Returns the directions in which liquid can move, when the model's side `down` faces down.
-pub fn downstream(down: Side) -> List<Side> {
-  claim every side: Side { result.has(side) == (side != down.opposite()) }
-
-  down.opposite().others()
-}
-
-// Returns the directions from which liquid can come.
+// Returns the directions from which liquid can come, when the model's side `down` faces down.
 pub fn upstream(down: Side) -> List<Side> {
   claim every side: Side { result.has(side) == (side != down) }
 
