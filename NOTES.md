@@ -4,11 +4,18 @@
 - **How is a surface marked as visible?** The spec doesn't say. Here a whole cube is marked, which
   protects all six of its faces.
 - **Does a drill have to reach each hole from outside?** Here it doesn't. A hole may cross an inner
-  wall, and then has to be cut in the model before it's printed.
+  wall, or open out at its side, and then has to be cut in the model before it's printed.
 - **Does a sealed chamber need a second hole to let air in?** A real one often does. The spec's
   liquid needs only a way out, so no air vents are proposed.
 - **How short is a short hole?** The spec gives no length, so there's no limit unless the user sets
   one. A long hole is proposed where no shorter one drains the same level.
+- **Should the plan be the best possible?** Here holes are chosen one at a time and never taken
+  back. In about 3 of 100 small random plans, a later hole makes an earlier one needless. Far more
+  rarely, an early hole rules out a later one, and leaves resin that another plan would drain. The
+  alternative is a slower search among whole plans.
+- **How much of a part may be cut away?** Here there's no limit, as long as what's left holds
+  together. So a run of holes can whittle down a thin hidden rod, a cube at a time. Marking it
+  visible protects it. The alternative is to keep holes apart, which would leave more resin.
 
 ## Rules that must always hold
 1. A cell is called trapped exactly when its liquid can't leave by moving sideways or downward.

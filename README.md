@@ -103,14 +103,17 @@ finished model has no piece that's split or gone. That count of the pieces is on
 Only tested, with examples and against a slow, plain version on random models, with any side down:
 - Reading the file: which drawings are refused, and where each cube and its visible mark land.
 - The order of the holes: each is the lowest that's allowed, then the shortest, and then one that
-  points down. None has a cube that it could do without. They're chosen one at a time, so they
-  aren't always the fewest possible.
+  points down. No shorter part of a hole would safely drain as much. They're chosen one at a time,
+  so another plan may need fewer, or now and then leave less resin.
 - Telling chambers from cups, and each one's volume and lowest cell.
-- The report: its table, its figures and places, "downward" and "sideways", and the slices.
+- The report: its table, its figures and places, "downward" and "sideways", the reasons that it
+  gives for resin that's left, and the slices.
 
 The options and exit codes are tested with examples.
 
 ## Speed
-A hollow model of 200 cubes a side takes about 8 seconds and 450 MB. The slowest models have
-thousands of thin parts that meet only at their edges: a brush of 5,000 such rods, 100 cubes long,
-takes about 5 seconds, and one of 9,800 rods, 140 cubes long, about 16.
+A hollow model of 200 cubes a side takes 10 to 25 seconds, and up to 650 MB. Time grows faster than
+size where many holes would cut a part loose. A brush of 5,000 rods that meet only at their edges,
+100 cubes long, takes about 20 seconds, and one of 9,800 rods, 140 cubes long, about 90. A chain of
+500 hollow beads that any hole would break takes about 3 seconds, and twice as many take four times
+as long.

@@ -10,7 +10,7 @@ pub table Cell | symbol: u8 {
 
 pub type Model { pub readonly cubes: CellSet, pub readonly visible: CellSet }
   claim @visible.bounds == @cubes.bounds
-  // A visible cube is never removed.
+  // Only a cell that has a cube is marked as visible.
   claim every point: Point {
     if @visible.has(point) { @cubes.has(point) }
   }
