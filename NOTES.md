@@ -1,21 +1,11 @@
 # Notes
 
 ## Open questions about the spec
-- **How is a surface marked as visible?** The spec doesn't say. Here a whole cube is marked, which
-  protects all six of its faces.
-- **Does a drill have to reach each hole from outside?** Here it doesn't. A hole may cross an inner
-  wall, or open out at its side, and then has to be cut in the model before it's printed.
-- **Does a sealed chamber need a second hole to let air in?** A real one often does. The spec's
-  liquid needs only a way out, so no air vents are proposed.
-- **How short is a short hole?** The spec gives no length, so there's no limit unless the user sets
-  one. A long hole is proposed where no shorter one drains the same level.
-- **Should the plan be the best possible?** Here holes are chosen one at a time and never taken
-  back. In about 3 of 100 small random plans, a later hole makes an earlier one needless. Far more
-  rarely, an early hole rules out a later one, and leaves resin that another plan would drain. The
-  alternative is a slower search among whole plans.
-- **How much of a part may be cut away?** Here there's no limit, as long as what's left holds
-  together. So a run of holes can whittle down a thin hidden rod, a cube at a time. Marking it
-  visible protects it. The alternative is to keep holes apart, which would leave more resin.
+- **Which chamber is a vent measured from, if its first cube touches several that need one?** Here
+  it's the one whose lowest cell is farthest away. The vent opens them all.
+- **May air come in through resin?** Open air is any empty cell that's joined to the outside, so here
+  a vent may end in a cup, or a vented chamber, that still holds resin. The alternative is to count
+  only the cells that drain, which would leave more chambers unvented.
 
 ## Rules that must always hold
 1. A cell is called trapped exactly when its liquid can't leave by moving sideways or downward.
@@ -24,21 +14,49 @@
 4. No hole splits my model in two.
 5. The volume that's reported after drilling is what's really trapped in the model with those holes.
 6. Liquid is left inside only if no further allowed hole leads from it to a place that drains.
+7. With `--vents`, a chamber that drains, and isn't reported as unvented, would still be open to the
+   outside if I plugged every drain hole.
+8. No vent cuts a visible cube or splits my model, in the listed order.
+9. With any side down, asking for vents never leaves more resin inside.
 
 ## Other rules
+- A whole cube is marked as visible, which protects all six of its faces.
+- A drill needn't reach a hole from outside. A hole may cross an inner wall, or open out at its
+  side, and then has to be cut in the model before it's printed.
+- There's no limit on a hole's length unless the user sets one.
+- The plan needn't be the best possible. Holes are chosen one at a time, and never taken back.
+- Any hidden part may be cut away, as long as the rest holds together.
 - Everything outside the model's box is open air, below it too, as if it stood on supports.
-- A cell that has any way out counts as drained. Surface tension and air pressure are ignored.
-- A hole is a straight row of cubes, one cube wide, that leads sideways or downward. Trapped resin
-  flows into its first cube, and from its last to a cell that drains, by any face that liquid can
-  use. So it needn't cross a whole wall, and it may lead into a pocket that an earlier hole drained.
-- A hole of one cube is said to point the way that it comes out, and downward if it can.
+- A cell that has any way out counts as drained. Surface tension and air pressure are ignored, so a
+  chamber that's left unvented counts as drained too.
+- A drain hole is a straight row of cubes, one cube wide, that leads sideways or downward. Trapped
+  resin flows into its first cube, and from its last to a cell that drains, by any face that liquid
+  can use. So it needn't cross a whole wall, and it may lead into a pocket that's already drained.
+- A drain hole of one cube is said to point the way that it comes out, and downward if it can.
 - The lowest resin is drained first, even where a hole higher up would be shorter. Within a level
   the shortest hole wins, and then one that points down.
 - If the lowest resin in a pocket can't be reached, a hole higher up drains as much as it can.
 - Only cubes that share a face hold together. A model may start in several pieces, and no hole
   splits one or removes one whole. That holds after each hole, if they're made in the listed order.
-- Orientations that tie on resin left and on holes are ranked by cubes cut, then by resin trapped
-  before drilling, and then by their order in the table.
-- Slices leave out the layers that have no resin and no hole.
+- Orientations that tie on resin left, on unvented chambers and on holes are ranked by cubes cut,
+  then by resin trapped before drilling, and then by their order in the table.
+- Slices leave out the layers that have no resin, no hole and no vent.
 - A line with only a comment doesn't start a new layer. Spaces may end a row, but not begin one.
 - Lines end with LF or CR LF. A CR in the middle of a line is refused, even in a comment.
+
+With `--vents`:
+- Open air is every empty cell that's joined to the outside by faces, in the model with the vents so
+  far but no drain holes. Each sealed chamber of the undrilled model from which any resin drains
+  needs a vent, until its cells are open air.
+- A vent is a straight row of hidden cubes, in any direction, that obeys `--max-length`, and neither
+  splits a piece nor removes one whole. It shares no face with an earlier hole or vent, and once
+  it's cut, its own cells drain.
+- Its first cube shares a face with the chamber, and no later cube with any chamber that isn't
+  vented. Its last cube, and no earlier one, shares a face with open air.
+- A vent of one cube points to the first side, in the table's order, that has open air.
+- Drain holes are chosen until none is allowed, then vents until none is allowed, and so on until
+  nothing is added. A later drain hole may touch a vent.
+- Among all the chambers' vents, the next is one whose last cube has a face on air that was open in
+  the undrilled model, whichever way it points. Then comes the highest first cube, the shortest
+  vent, the first cube that's farthest from the chamber's lowest cell (adding the differences in
+  layer, row and column), the one that's earliest in the file, and the table's earliest direction.
