@@ -64,6 +64,16 @@ pub fn Bounds.has(self, point: Point) -> Bool {
   0 <= point.column < @columns and 0 <= point.row < @rows and 0 <= point.layer < @layers
 }
 
+// Returns whether this cell of the box shares a face with the outside.
+pub fn Bounds.is_on_surface(self, point: Point) -> Bool {
+  point.column == 0
+    or point.column == @columns - 1
+    or point.row == 0
+    or point.row == @rows - 1
+    or point.layer == 0
+    or point.layer == @layers - 1
+}
+
 pub fn Bounds.volume(self) -> Int { @columns * @rows * @layers }
 
 test "each side leads to a different neighbor, and its opposite leads back" {

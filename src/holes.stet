@@ -4,8 +4,8 @@ import ./model { Model }
 import ./pieces
 
 // A straight row of cubes to cut. Liquid may enter the first and leave the last by any face, so a
-// hole needn't cross a whole wall.
-pub data Hole { first: Point, toward: Side, length: Int }
+// hole needn't cross a whole wall. A vent is a hole that's made to let air in.
+pub data Hole { first: Point, toward: Side, length: Int, is_vent: Bool = false }
 
 // Returns the cubes that the hole removes, starting with the first.
 pub fn Hole.cubes(self) -> List<Point> {
@@ -17,6 +17,10 @@ pub fn Hole.cubes(self) -> List<Point> {
 }
 
 pub fn Hole.last(self) -> Point { @first.step(@toward, @length - 1) }
+
+pub fn vent_cubes(holes: [Hole]) -> List<Point> {
+  holes.filter(hole => hole.is_vent).flat_map(vent => vent.cubes())
+}
 
 // Returns the model with these holes in it. This checks the rules for itself too.
 pub fn drill(model: Model, holes: [Hole]) -> Model {

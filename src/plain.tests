@@ -79,6 +79,14 @@ pub fn Shape.without(self, cut: [Point]) -> Shape {
   Shape { ..self, cubes: @cubes.difference(Set.of(cut)) }
 }
 
+// Returns the chambers of this undrilled shape that need a vent, once these cubes are cut.
+pub fn Shape.unvented(self, drains: [Point], vents: [Point], down: Side) -> List<Set<Point>> {
+  wet = @without(drains).without(vents).trapped(down)
+  sealed = @without(vents).chambers()
+  @chambers()
+    .filter(chamber => not wet.has_all(chamber) and sealed.any(rest => rest.has_all(chamber)))
+}
+
 // Returns every straight row of hidden cubes, wherever it is.
 pub fn Shape.hidden_rows(self) -> List<List<Point>> {
   hidden = @cubes.difference(@visible)

@@ -35,5 +35,30 @@ pub fn random_model(seed: u64) -> Model {
   model
 }
 
+// Returns a small model with a nearly closed skin, so that it usually has several sealed chambers.
+pub fn random_hollow_model(seed: u64) -> Model {
+  var rng = random.new(seed)
+  bounds = Bounds { columns: rng.between(4, 7), rows: rng.between(3, 6), layers: rng.between(3, 6) }
+  percent_solid_inside = rng.between(55, 85)
+  percent_solid_skin = [75, 95, 100][rng.below(3)]
+  percent_visible = [0, 20, 40, 60][rng.below(4)]
+  var model = Model(bounds)
+  for layer in 0..bounds.layers {
+    for row in 0..bounds.rows {
+      for column in 0..bounds.columns {
+        point = at(column, row, layer)
+        is_skin = bounds.is_on_surface(point)
+        if rng.below(100) >= if is_skin { percent_solid_skin } else { percent_solid_inside } {
+          continue
+        }
+
+        model.add_cube(point, rng.below(100) < percent_visible)
+      }
+    }
+  }
+
+  model
+}
+
 // A limit on a hole's length that's low enough to matter in a random model.
 pub type ShortLimit = Int where 1 <= it <= 3
