@@ -57,6 +57,11 @@ pub fn Point.height(self, down: Side) -> Int {
   -(@column * down.columns + @row * down.rows + @layer * down.layers)
 }
 
+// Adds up the differences in column, row and layer.
+pub fn Point.distance_to(self, other: Point) -> Int {
+  (@column - other.column).abs() + (@row - other.row).abs() + (@layer - other.layer).abs()
+}
+
 // The size of a model's box, in cells. Everything beyond it is open air.
 pub data Bounds { columns: Size, rows: Size, layers: Size }
 

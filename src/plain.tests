@@ -40,6 +40,10 @@ pub fn neighbors(point: Point) -> List<Point> {
   ])
 }
 
+pub fn next_toward(point: Point, side: Side) -> Point {
+  neighbors(point).min_by(next => height(next, side)) else panic("a cell has neighbors")
+}
+
 // Fills every empty cell, and lets liquid run out until no more does.
 pub fn Shape.trapped(self, down: Side) -> Set<Point> {
   var wet = @inside.difference(@cubes)
@@ -159,6 +163,63 @@ fn moves(point: Point, down: Side) -> List<Point> {
 pub fn Cut.priority(self, down: Side) -> (Int, Int, Bool) {
   (height(@inlet, down), @cubes.size, not @is_downward)
 }
+
+// A row of cubes, the side that it points to, and its rank among vents, where the least is best.
+pub data Vent { cubes: List<Point>, toward: Side, rank: List<Int> }
+
+// Returns the best vent that's allowed in this undrilled shape, once these cubes are cut. `lowest`
+// has the cell that the report calls each chamber's lowest.
+pub fn Shape.best_vent(
+  self,
+  drains: [Point],
+  vents: [Point],
+  lowest: [Point],
+  down: Side,
+  max_length: Int?,
+) -> Vent? {
+  drilled = @without(drains + vents)
+  plugged = @without(vents)
+  sealed = Set.of(plugged.chambers().flat_map(chamber => chamber.keys()))
+  once_sealed = Set.of(@chambers().flat_map(chamber => chamber.keys()))
+  cut = Set.of(drains + vents)
+  rows = drilled.hidden_rows().filter(row => row.size <= (max_length else row.size))
+  var found = List<Vent>()
+  for chamber in @unvented(drains, vents, down) {
+    origin = lowest.first_where(cell => chamber.has(cell)) else panic("a chamber has a lowest cell")
+    for cubes in rows.filter(row => touches(row[0], chamber)) {
+      (first, last) = (cubes[0], cubes[cubes.size - 1])
+      at_air = cubes.filter(cube => neighbors(cube).any(next => plugged.is_open_air(next, sealed)))
+      if at_air != [last] or cubes[1..].any(cube => touches(cube, sealed)) { continue }
+      if cubes.any(cube => touches(cube, cut)) { continue }
+
+      toward = Side.all.first_where(side => {
+        next = next_toward(first, side)
+        if cubes.size == 1 { plugged.is_open_air(next, sealed) } else { next == cubes[1] }
+      }) else panic("a vent has a direction")
+
+      distance = [
+        first.layer - origin.layer,
+        first.row - origin.row,
+        first.column - origin.column,
+      ].sum(difference => difference.abs())
+      is_direct = neighbors(last).any(next => @is_open_air(next, once_sealed))
+      preferences: List<Int> = [Int(not is_direct), -height(first, down), cubes.size, -distance]
+      rank = preferences + [first.layer, first.row, first.column, Int(toward)]
+      found.push(Vent { cubes, toward, rank })
+    }
+  }
+
+  found.sorted_by(vent => vent.rank).first_where(vent => {
+    drilled.stays_whole(vent.cubes)
+      and not drilled.without(vent.cubes).trapped(down).has_any(Set.of(vent.cubes))
+  })
+}
+
+fn Shape.is_open_air(self, cell: Point, sealed: Set<Point>) -> Bool {
+  not @cubes.has(cell) and not sealed.has(cell)
+}
+
+fn touches(cube: Point, cells: Set<Point>) -> Bool { neighbors(cube).any(next => cells.has(next)) }
 
 // Returns whether each piece would still be there, and in one part.
 pub fn Shape.stays_whole(self, cut: [Point]) -> Bool {

@@ -1,4 +1,4 @@
-// Chooses the drain holes.
+// Chooses the drain holes, and any vents.
 //
 // Liquid never rises, so the planner works from the lowest level up. A hole there also drains all
 // that flows down to it, and gives the pockets beside and above it somewhere to drain to. Within a
@@ -13,6 +13,7 @@ import ./holes { Hole }
 import ./joints
 import ./model { Model }
 import ./pieces
+import ./vents { VentFinder }
 
 part planner_proofs
 
@@ -27,6 +28,7 @@ type Planner {
   // The holes that have grown through each cube. They start again if a cell beside it drains.
   watching: Map<Point, List<Hole>> = Map(),
   chosen: List<Hole> = [],
+  vent_finder: VentFinder? = none,
 }
   claim holes.can_be_cut(@original, @chosen)
   claim holes.keep_it_whole(@original, @chosen)
@@ -38,7 +40,7 @@ type Planner {
 data Candidate { hole: Hole, level: Int }
 
 // Returns the holes in the order in which to make them.
-pub fn plan(model: Model, down: Side, max_length: Int?) -> List<Hole> {
+pub fn plan(model: Model, down: Side, max_length: Int?, with_vents: Bool = false) -> List<Hole> {
   // No hole passes through a visible cube.
   claim holes.can_be_cut(model, result)
 
@@ -51,6 +53,14 @@ pub fn plan(model: Model, down: Side, max_length: Int?) -> List<Hole> {
     if holes.is_drilled(drilled, model, result) { has_no_hole_left(drilled, down, max_length) }
   }
 
+  var planner = drained_without_vents(model, down, max_length)
+  if with_vents { planner.let_air_in(model) }
+
+  proof none_left_in_any_copy(model, down, max_length, planner.chosen, planner.model)
+  planner.chosen
+}
+
+fn drained_without_vents(model: Model, down: Side, max_length: Int?) -> Planner {
   proof whole_at_first(model)
   var planner = Planner {
     original: proof_only(model),
@@ -60,14 +70,50 @@ pub fn plan(model: Model, down: Side, max_length: Int?) -> List<Hole> {
     max_length,
   }
 
+  planner.add_drain_holes()
+  planner
+}
+
+// Adds vents, then the drain holes that they make possible, and so on until nothing is added.
+fn Planner.let_air_in(edit self, undrilled: Model) {
+  @vent_finder = VentFinder(undrilled, @trapped, @down, @max_length)
+  while @add_vents() {
+    // Each vent has offered the holes beside it, so there's no need to look at every wall each
+    // time.
+    loop {
+      @take_turns()
+      if not @add_vents() { break }
+    }
+
+    @add_drain_holes()
+  }
+}
+
+// Returns whether it added any.
+fn Planner.add_vents(edit self) -> Bool {
+  count = @chosen.size
+  while edit @vent_finder is some(finder) and finder.propose(@model) is some(vent) {
+    if @would_run_dry(vent) and is_safe(@model, vent) { @choose(vent) }
+  }
+
+  @chosen.size > count
+}
+
+// Returns whether the vent's own cells would drain, which they do if one of the lowest has a way
+// out.
+fn Planner.would_run_dry(self, vent: Hole) -> Bool {
+  (vent.toward != @down and @way_out(vent.first) is not none)
+    or (vent.toward != @down.opposite() and @way_out(vent.last()) is not none)
+}
+
+fn Planner.add_drain_holes(edit self) {
+  claim has_no_hole_left(@model, @down, @max_length)
+
   // A round starts by looking at every wall, so one that adds nothing shows that no hole is left.
   loop {
-    count = planner.chosen.size
-    planner.run_round()
-    if planner.chosen.size == count {
-      proof none_left_in_any_copy(model, down, max_length, planner.chosen, planner.model)
-      return planner.chosen
-    }
+    count = @chosen.size
+    @run_round()
+    if @chosen.size == count { return }
   }
 }
 
@@ -75,6 +121,10 @@ fn Planner.run_round(edit self) {
   claim if @chosen.size == old @chosen.size { has_no_hole_left(@model, @down, @max_length) }
 
   @offer_every_wall()
+  @take_turns()
+}
+
+fn Planner.take_turns(edit self) {
   down = @down
   while @candidates.pop((a, b) => comes_before(a, b, down)) is some(candidate) {
     invariant if @chosen.size == old @chosen.size {
@@ -309,6 +359,8 @@ fn Planner.choose(edit self, hole: Hole) {
   proof hole_runs_dry(old @model, @model, @down, @max_length, hole, cubes, 0)
   drained =
     drainage.drain_through(edit @trapped, cubes, @down, proof_only(old @model), proof_only(@model))
+
+  if edit @vent_finder is some(finder) { finder.note_cut(hole, drained) }
 
   // Beside a cell that drains with the hole, another hole may now break out, or grow further. One
   // that would have cut a part loose is safe if this hole has removed the last of that part.

@@ -1,4 +1,4 @@
-import ./plain { Shape }
+import ./plain { Shape, next_toward }
 import ./samples { ShortLimit, at, draw, random_model }
 
 // Returns the numbers in a line, in order.
@@ -10,10 +10,6 @@ fn numbers(line: Str) -> List<Int> {
 fn direction(line: Str) -> Side {
   Side.all.first_where(side => line.contains("toward the {side.name} "))
     else panic("a hole has a direction")
-}
-
-fn next_toward(point: Point, side: Side) -> Point {
-  plain.neighbors(point).min_by(next => plain.height(next, side)) else panic("a cell has neighbors")
 }
 
 // Returns the cubes that a user would cut, on reading a line of the list of holes.

@@ -1,0 +1,91 @@
+import ./drainage
+import ./plain { Shape }
+import ./planner { plan }
+import ./samples { ShortLimit, at, draw, random_hollow_model, random_model }
+
+// Returns the vents of the plan with the bottom down, as their first cubes, directions and lengths.
+fn vents_in(lines: [Str], max_length: Int? = none) -> List<(Point, Side, Int)> {
+  plan(draw(lines), :bottom, max_length, with_vents: true)
+    .filter(hole => hole.is_vent)
+    .map(vent => (vent.first, vent.toward, vent.length))
+}
+
+test "a high vent beats a short one, within the limit" {
+  lines = ["VVV VVV VVV VVV VVV", "V#V V.V V.# V#V V#V", "VVV VVV VVV VVV VVV"]
+  expect vents_in(lines, each(none, 2)) == [(at(1, 1, 3), :top, 2)]
+  expect vents_in(lines, 1) == [(at(2, 1, 2), :right, 1)]
+}
+
+test "a vent straight to the outside beats a higher one through a vented chamber" {
+  wall = "VVVVV VVVVV VVVVV VVVVV VVVVV"
+  expect vents_in([wall, "V#V#V V.V.# V.V.V V.#.V V#VVV", wall])
+    == [(at(1, 1, 4), :top, 1), (at(4, 1, 1), :right, 1)]
+}
+
+test "one vent opens both of the chambers that its first cube touches" {
+  wall = "VVVVV VVVVV VVVVV"
+  expect vents_in([wall, "V#V#V V.#.V VV#VV", wall]) == [(at(2, 1, 1), :top, 2)]
+}
+
+test "no vent is made where it would fill with resin" {
+  // The only row that leads up to open air starts beside resin that no hole can reach.
+  wall = "VVVVV VVVVV VVVVV VVVVV VVVVV"
+  expect vents_in([wall, "VVVVV V..#V V.V#V #.V#V VVV#V", wall]).is_empty()
+
+  // With a hole in the floor, that resin is gone.
+  expect vents_in([wall, "V#VVV V..#V V.V#V V.V#V VVV#V", wall]) == [(at(3, 1, 1), :top, 4)]
+}
+
+// Returns the drain holes that have the priority of the best allowed one. Some may split the model.
+fn best_drains(shape: Shape, down: Side, max_length: Int?) -> List<List<Point>> {
+  cuts = shape.draining_cuts(down)
+    .filter(cut => cut.cubes.size <= (max_length else cut.cubes.size))
+    .sorted_by(cut => cut.priority(down))
+  best = cuts.first_where(cut => shape.stays_whole(cut.cubes)) else return []
+  cuts.filter(cut => cut.priority(down) == best.priority(down)).map(cut => cut.cubes)
+}
+
+// Replays a plan on the plain version, which finds every hole and vent that's allowed at each step.
+fn check_plan(model: Model, down: Side, max_length: Int?) {
+  shape = plain.shape_of(model)
+  lowest = pockets.find(model, drainage.trapped_cells(model, down), down).map(found => found.lowest)
+  planned = plan(model, down, max_length, with_vents: true)
+  expect planned.first_items(plan(model, down, max_length).size) == plan(model, down, max_length)
+
+  var drains = List<Point>(), vents = List<Point>(), is_venting = false
+  for index in 0..=planned.size {
+    next_drains = best_drains(shape.without(drains + vents), down, max_length)
+    next_vent = shape.best_vent(drains, vents, lowest, down, max_length)
+
+    // Each kind goes on until none is allowed.
+    is_venting = next_vent is not none and (is_venting or next_drains.is_empty())
+    hole = planned.get(index) else {
+      expect next_vent is none and next_drains.is_empty()
+      return
+    }
+
+    expect hole.is_vent == is_venting
+    if is_venting {
+      expect hole.cubes() == next_vent?.cubes and hole.toward == next_vent?.toward
+      vents.extend(hole.cubes())
+    } else {
+      expect next_drains.has(hole.cubes())
+        and shape.without(drains + vents).stays_whole(hole.cubes())
+      drains.extend(hole.cubes())
+    }
+  }
+}
+
+test "each hole and vent is the best that's allowed in its turn, and none is left" (
+  seed: u64,
+  down: Side,
+  max_length: ShortLimit?,
+) {
+  check_plan(random_hollow_model(seed), down, max_length)
+  check_plan(random_model(seed), down, max_length)
+}
+
+test "the same holds for many models, with each side down" {
+  down = each(Side.all)
+  for seed in 0..10 { check_plan(random_hollow_model(u64(seed)), down, none) }
+}
