@@ -1,4 +1,5 @@
 // Works out what would happen in each orientation, and picks the best.
+import ./air
 import ./cell_set { CellSet }
 import ./drainage
 import ./geometry { Point, Side }
@@ -32,6 +33,9 @@ pub type Outcome {
   pub readonly before: Survey,
   pub readonly holes: List<Hole>,
   pub readonly after: Survey,
+  pub readonly with_vents: Bool,
+  // The chambers that still need a vent, if vents were asked for.
+  pub readonly unvented: List<Pocket>,
 }
   claim drainage.holds_the_trapped_cells(@before.trapped, @before.model, @down)
   // What's left is counted on the model that has exactly these holes.
@@ -44,22 +48,34 @@ pub type Outcome {
   // No hole splits the model, or removes a piece of it whole.
   claim holes.keep_it_whole(@before.model, @holes)
 
-pub fn Outcome.new(model: Model, down: Side, max_length: Int?) -> Outcome {
+pub fn Outcome.new(
+  model: Model,
+  down: Side,
+  max_length: Int?,
+  with_vents: Bool = false,
+) -> Outcome {
   claim result.down == down and result.before.model == model
   claim planner.are_allowed(model, down, max_length, result.holes)
   claim planner.has_no_hole_left(result.after.model, down, max_length)
 
-  planned = planner.plan(model, down, max_length)
+  planned = planner.plan(model, down, max_length, with_vents)
 
   // The drilled model is surveyed afresh, so no figure comes from the planner's own bookkeeping.
   after = Survey(holes.drill(model, planned), down)
-  Outcome { down, before: Survey(model, down), holes: planned, after }
+  before = Survey(model, down)
+  unvented: List<Pocket> = if with_vents {
+    air.unvented(before.pockets, air.sealed_cells(model, planned), before.trapped, after.trapped)
+  } else {
+    []
+  }
+
+  Outcome { down, before, holes: planned, after, with_vents, unvented }
 }
 
 pub fn Outcome.cubes_cut(self) -> Int { @holes.sum(hole => hole.length) }
 
 // Returns an outcome for each side, in the order of `Side.all`.
-pub fn compare(model: Model, max_length: Int?) -> List<Outcome> {
+pub fn compare(model: Model, max_length: Int?, with_vents: Bool = false) -> List<Outcome> {
   claim result.size == Side.all.size
   claim every index, outcome in result {
     outcome.down == Side.all[index] and outcome.before.model == model
@@ -70,7 +86,7 @@ pub fn compare(model: Model, max_length: Int?) -> List<Outcome> {
       and planner.has_no_hole_left(outcome.after.model, outcome.down, max_length)
   }
 
-  Side.all.map(down => Outcome(model, down, max_length))
+  Side.all.map(down => Outcome(model, down, max_length, with_vents))
 }
 
 pub fn best(outcomes: [Outcome]) -> read Outcome {
@@ -81,13 +97,21 @@ pub fn best(outcomes: [Outcome]) -> read Outcome {
   }
 
   outcomes.min_by(outcome => {
-    (outcome.after.volume(), outcome.holes.size, outcome.cubes_cut(), outcome.before.volume())
+    (
+      outcome.after.volume(),
+      outcome.unvented.size,
+      outcome.holes.size,
+      outcome.cubes_cut(),
+      outcome.before.volume(),
+    )
   }) else panic("there's an outcome for each side")
 }
 
-// Less liquid left is better, then fewer holes, fewer cubes cut, and less liquid to drain.
+// Less liquid left is better, then fewer unvented chambers, fewer holes, fewer cubes cut, and less
+// liquid to drain.
 pub spec fn is_better(a: Outcome, b: Outcome) -> Bool {
   if a.after.volume() != b.after.volume() { return a.after.volume() < b.after.volume() }
+  if a.unvented.size != b.unvented.size { return a.unvented.size < b.unvented.size }
   if a.holes.size != b.holes.size { return a.holes.size < b.holes.size }
   (cut_by_a, cut_by_b) = (a.holes.sum(hole => hole.length), b.holes.sum(hole => hole.length))
   if cut_by_a != cut_by_b { return cut_by_a < cut_by_b }

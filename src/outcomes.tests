@@ -1,5 +1,5 @@
 import ./plain
-import ./samples { draw, random_model }
+import ./samples { ShortLimit, draw, random_hollow_model, random_model }
 
 fn best_side(lines: [Str]) -> Side { best(compare(draw(lines), none)).down }
 
@@ -58,4 +58,41 @@ test "the best side is the first of those that the plain version's figures rank 
 
   chosen = figures[Int(best(outcomes).down)]
   expect figures.all(other => chosen <= other)
+}
+
+test "with vents, a side that leaves no chamber unvented beats one that needs fewer holes" {
+  model = draw(["VVVV VVVV VVVV", "V##V V..V VVVV", "V#VV V..V VVVV", "VVVV VVVV VVVV"])
+  expect best(compare(model, none)).down == :bottom
+  outcomes = compare(model, none, with_vents: true)
+  expect outcomes.map(outcome => outcome.unvented.size) == [1, 0, 1, 0, 0, 1]
+  expect best(outcomes).down == :right
+}
+
+// This doesn't say what a vent is. It makes the cuts, and sees what has become of the model.
+fn check_vents_do_no_harm(model: Model, down: Side, max_length: Int?) {
+  outcome = Outcome(model, down, max_length, with_vents: true)
+  shape = plain.shape_of(model)
+  var drilled = shape, plugged = shape
+  for hole in outcome.holes {
+    expect not shape.visible.has_any(Set.of(hole.cubes())) and drilled.stays_whole(hole.cubes())
+    drilled = drilled.without(hole.cubes())
+    if hole.is_vent { plugged = plugged.without(hole.cubes()) }
+  }
+
+  wet = drilled.trapped(down)
+  for chamber in plugged.chambers() {
+    expect wet.has_all(chamber) != outcome.unvented.any(listed => chamber.has(listed.lowest))
+  }
+
+  without_vents = Outcome(model, down, max_length)
+  expect plain.shape_of(without_vents.after.model).trapped(down).has_all(wet)
+  expect outcome.after.volume() == wet.size and without_vents.unvented.is_empty()
+}
+
+test "vents harm no model, leave no more resin, and open each chamber that isn't reported" (
+  seed: u64,
+  down: Side,
+  max_length: ShortLimit?,
+) {
+  check_vents_do_no_harm(random_hollow_model(seed), down, max_length)
 }
