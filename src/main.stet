@@ -10,6 +10,7 @@ data Options {
   file: cli.FileOrDash,  // the model, or - for standard input
   down: Side?,           // plan for this side down, in place of the best one
   max_length: Length?,   // allow no hole through more cubes than this
+  vents: Bool,           // also plan vents, which let air into the chambers that drain
 }
 
 type Length = Int where it >= 1, "must be at least 1"
@@ -28,7 +29,7 @@ fn main() -> u8 {
     return io.report(1, "drain: {system.unquoted_line(mistake.message())}")
   }
 
-  text = report.write(model, options.down, options.max_length)
+  text = report.write(model, options.down, options.max_length, options.vents)
   io.write_stdout(text) catch e { return io.report(3, "drain: the report is incomplete: {e}") }
 
   0

@@ -1,5 +1,6 @@
 // These tests run the real main on a simulated machine.
 import server/scenarios { CommandResult, run_command }
+import ./samples
 
 // It has a thick hidden floor, a hidden cube in its upper wall, and no lid.
 const jar = "VVV\nV#V\nVVV\n\nVVV\nV#V\nVVV\n\nVVV\nV.V\nVVV\n\nVVV\nV.#\nVVV\n"
@@ -127,4 +128,397 @@ test "the example knob is drained through its foot, and drawn in slices" with sc
     )
     expect report.contains("  V~~~~~V   V.....V\n")
   })
+}
+
+// Runs the tool on a model that's drawn with its layers side by side.
+fn expect_report(options: Str, lines: [Str], expected: Str) {
+  with_tool(() => {
+    expect run_command("- {options}", input: samples.file_of(lines))
+      == CommandResult { stdout: expected }
+  })
+}
+
+test "a vent goes as far from the lowest cell as it can" with scenarios {
+  model = ["VVVVV VVVVV VVVVV", "V###V V...V VVVVV", "V###V V...V VVVVV", "VVVVV VVVVV VVVVV"]
+  expected = """
+    The model is 5 wide, 4 deep and 3 high, with 54 cubes (48 visible) in 1 piece.
+
+    Side down  Chambers  Cups  Trapped  Holes  Cubes cut  Still trapped  Unvented
+    bottom            1     0        6      2          2              0         0  best
+    top               1     0        6      0          0              6         0
+    left              1     0        6      2          2              0         0
+    right             1     0        6      2          2              0         0
+    front             1     0        6      2          2              0         0
+    back              1     0        6      2          2              0         0
+
+    Printed with its bottom down, it traps 6 cells of resin:
+      A sealed chamber of 6 cells, lowest at layer 2, row 2, column 2.
+
+    Holes to drill, in this order:
+      1. Cut 1 cube from layer 1, row 2, column 2, toward the bottom (downward).
+      2. Cut 1 cube from layer 1, row 3, column 4, toward the bottom (vent).
+
+    Recounted, the drilled model traps no resin.
+
+    Slices, laid out as in the model's file:
+      # hidden cube   V visible cube   . air   ~ trapped resin   o hole   * vent
+
+    Layer 1
+      before   after
+      VVVVV    VVVVV
+      V###V    Vo##V
+      V###V    V##*V
+      VVVVV    VVVVV
+
+    Layer 2
+      before   after
+      VVVVV    VVVVV
+      V~~~V    V...V
+      V~~~V    V...V
+      VVVVV    VVVVV
+
+    """
+  expect_report("--vents", model, expected)
+}
+
+test "a chamber whose only vent would touch its drain hole is reported as unvented" with scenarios {
+  model = ["VVVV VVVV VVVV", "V##V V..V VVVV", "VVVV VVVV VVVV"]
+  expected = """
+    The model is 4 wide, 3 deep and 3 high, with 34 cubes (32 visible) in 1 piece.
+
+    Side down  Chambers  Cups  Trapped  Holes  Cubes cut  Still trapped  Unvented
+    bottom            1     0        2      1          1              0         1  best
+    top               1     0        2      0          0              2         0
+    left              1     0        2      1          1              0         1
+    right             1     0        2      1          1              0         1
+    front             1     0        2      1          1              0         1
+    back              1     0        2      1          1              0         1
+
+    Printed with its bottom down, it traps 2 cells of resin:
+      A sealed chamber of 2 cells, lowest at layer 2, row 2, column 2.
+
+    Holes to drill, in this order:
+      1. Cut 1 cube from layer 1, row 2, column 2, toward the bottom (downward).
+
+    Recounted, the drilled model traps no resin.
+
+    No vent can be made for:
+      A sealed chamber of 2 cells, lowest at layer 2, row 2, column 2.
+
+    Slices, laid out as in the model's file:
+      # hidden cube   V visible cube   . air   ~ trapped resin   o hole   * vent
+
+    Layer 1
+      before   after
+      VVVV     VVVV
+      V##V     Vo#V
+      VVVV     VVVV
+
+    Layer 2
+      before   after
+      VVVV     VVVV
+      V~~V     V..V
+      VVVV     VVVV
+
+    """
+  expect_report("--vents", model, expected)
+}
+
+test "a high vent beats a short one, and its layers are drawn" with scenarios {
+  model = [
+    "VVVVV VVVVV VVVVV VVVVV VVVVV",
+    "V#V#V V...V V...V VV#VV VV#VV",
+    "VVVVV VVVVV VVVVV VVVVV VVVVV",
+  ]
+  expected = """
+    The model is 5 wide, 3 deep and 5 high, with 69 cubes (65 visible) in 1 piece.
+
+    Side down  Chambers  Cups  Trapped  Holes  Cubes cut  Still trapped  Unvented
+    bottom            1     0        6      2          3              0         0
+    top               1     0        6      2          3              0         0
+    left              1     0        6      2          2              0         0  best
+    right             1     0        6      2          2              0         0
+    front             1     0        6      2          2              0         0
+    back              1     0        6      2          2              0         0
+
+    Printed with its bottom down, it traps 6 cells of resin:
+      A sealed chamber of 6 cells, lowest at layer 2, row 2, column 2.
+
+    Holes to drill, in this order:
+      1. Cut 1 cube from layer 1, row 2, column 2, toward the bottom (downward).
+      2. Cut 2 cubes from layer 4, row 2, column 3, toward the top (vent).
+
+    Recounted, the drilled model traps no resin.
+
+    Slices, laid out as in the model's file:
+      # hidden cube   V visible cube   . air   ~ trapped resin   o hole   * vent
+
+    Layer 1
+      before   after
+      VVVVV    VVVVV
+      V#V#V    VoV#V
+      VVVVV    VVVVV
+
+    Layers 2 to 3
+      before   after
+      VVVVV    VVVVV
+      V~~~V    V...V
+      VVVVV    VVVVV
+
+    Layers 4 to 5
+      before   after
+      VVVVV    VVVVV
+      VV#VV    VV*VV
+      VVVVV    VVVVV
+
+    """
+  expect_report("--vents --down bottom", model, expected)
+}
+
+test "--max-length limits a vent too" with scenarios {
+  model = [
+    "VVVVV VVVVV VVVVV VVVVV VVVVV",
+    "V#V#V V...V V...V VV#VV VV#VV",
+    "VVVVV VVVVV VVVVV VVVVV VVVVV",
+  ]
+  expected = """
+    The model is 5 wide, 3 deep and 5 high, with 69 cubes (65 visible) in 1 piece.
+
+    Side down  Chambers  Cups  Trapped  Holes  Cubes cut  Still trapped  Unvented
+    bottom            1     0        6      2          2              0         0  best
+    top               1     0        6      0          0              6         0
+    left              1     0        6      2          2              0         0
+    right             1     0        6      2          2              0         0
+    front             1     0        6      2          2              0         0
+    back              1     0        6      2          2              0         0
+
+    Printed with its bottom down, it traps 6 cells of resin:
+      A sealed chamber of 6 cells, lowest at layer 2, row 2, column 2.
+
+    Holes to drill, in this order:
+      1. Cut 1 cube from layer 1, row 2, column 2, toward the bottom (downward).
+      2. Cut 1 cube from layer 1, row 2, column 4, toward the bottom (vent).
+
+    Recounted, the drilled model traps no resin.
+
+    Slices, laid out as in the model's file:
+      # hidden cube   V visible cube   . air   ~ trapped resin   o hole   * vent
+
+    Layer 1
+      before   after
+      VVVVV    VVVVV
+      V#V#V    VoV*V
+      VVVVV    VVVVV
+
+    Layers 2 to 3
+      before   after
+      VVVVV    VVVVV
+      V~~~V    V...V
+      VVVVV    VVVVV
+
+    """
+  expect_report("--vents --down bottom --max-length 1", model, expected)
+}
+
+test "a vent may lead into a chamber that's vented" with scenarios {
+  model = [
+    "VVVVV VVVVV VVVVV VVVVV VVVVV",
+    "VVVVV V.#.# V.#.# V.#.# VVVVV",
+    "VVVVV VVVVV VVVVV VVVVV VVVVV",
+  ]
+  expected = """
+    The model is 5 wide, 3 deep and 5 high, with 69 cubes (63 visible) in 1 piece.
+
+    Side down  Chambers  Cups  Trapped  Holes  Cubes cut  Still trapped  Unvented
+    bottom            2     0        6      4          4              0         0  best
+    top               2     0        6      4          4              0         0
+    left              2     0        6      0          0              6         0
+    right             2     0        6      4          4              0         0
+    front             2     0        6      4          4              0         0
+    back              2     0        6      4          4              0         0
+
+    Printed with its bottom down, it traps 6 cells of resin:
+      A sealed chamber of 3 cells, lowest at layer 2, row 2, column 2.
+      A sealed chamber of 3 cells, lowest at layer 2, row 2, column 4.
+
+    Holes to drill, in this order:
+      1. Cut 1 cube from layer 2, row 2, column 5, toward the right (sideways).
+      2. Cut 1 cube from layer 2, row 2, column 3, toward the right (sideways).
+      3. Cut 1 cube from layer 4, row 2, column 5, toward the right (vent).
+      4. Cut 1 cube from layer 4, row 2, column 3, toward the right (vent).
+
+    Recounted, the drilled model traps no resin.
+
+    Slices, laid out as in the model's file:
+      # hidden cube   V visible cube   . air   ~ trapped resin   o hole   * vent
+
+    Layer 2
+      before   after
+      VVVVV    VVVVV
+      V~#~#    V.o.o
+      VVVVV    VVVVV
+
+    Layer 3
+      before   after
+      VVVVV    VVVVV
+      V~#~#    V.#.#
+      VVVVV    VVVVV
+
+    Layer 4
+      before   after
+      VVVVV    VVVVV
+      V~#~#    V.*.*
+      VVVVV    VVVVV
+
+    """
+  expect_report("--vents --down bottom", model, expected)
+}
+
+test "a vent can make another drain hole possible" with scenarios {
+  model = [
+    "VVVVVVV VVVVVVV VVVVVVV VVVVVVV",
+    "V#V#VVV V#V##.V V...VVV VVVVVVV",
+    "VVVVVVV VVVVVVV VVVVVVV VVVVVVV",
+  ]
+  expected = """
+    The model is 7 wide, 3 deep and 4 high, with 80 cubes (75 visible) in 1 piece.
+
+    Side down  Chambers  Cups  Trapped  Holes  Cubes cut  Still trapped  Unvented
+    bottom            2     0        4      3          5              0         1  best
+    top               2     0        4      0          0              4         0
+    left              2     0        4      2          4              0         2
+    right             2     0        4      2          4              1         0
+    front             2     0        4      2          4              0         2
+    back              2     0        4      2          4              0         2
+
+    Printed with its bottom down, it traps 4 cells of resin:
+      A sealed chamber of 3 cells, lowest at layer 3, row 2, column 2.
+      A sealed chamber of 1 cell, lowest at layer 2, row 2, column 6.
+
+    Holes to drill, in this order:
+      1. Cut 2 cubes from layer 2, row 2, column 2, toward the bottom (downward).
+      2. Cut 2 cubes from layer 2, row 2, column 4, toward the bottom (vent).
+      3. Cut 1 cube from layer 2, row 2, column 5, toward the left (sideways).
+
+    Recounted, the drilled model traps no resin.
+
+    No vent can be made for:
+      A sealed chamber of 1 cell, lowest at layer 2, row 2, column 6.
+
+    Slices, laid out as in the model's file:
+      # hidden cube   V visible cube   . air   ~ trapped resin   o hole   * vent
+
+    Layer 1
+      before    after
+      VVVVVVV   VVVVVVV
+      V#V#VVV   VoV*VVV
+      VVVVVVV   VVVVVVV
+
+    Layer 2
+      before    after
+      VVVVVVV   VVVVVVV
+      V#V##~V   VoV*o.V
+      VVVVVVV   VVVVVVV
+
+    Layer 3
+      before    after
+      VVVVVVV   VVVVVVV
+      V~~~VVV   V...VVV
+      VVVVVVV   VVVVVVV
+
+    """
+  expect_report("--vents --down bottom", model, expected)
+}
+
+test "a cup needs no vent, and nor does a chamber that doesn't drain" with scenarios {
+  model = ["VVVVV VVVVV VVVVV", "V#VVV V.V.V V.V#V", "VVVVV VVVVV VVVVV"]
+  expected = """
+    The model is 5 wide, 3 deep and 3 high, with 42 cubes (40 visible) in 1 piece.
+
+    Side down  Chambers  Cups  Trapped  Holes  Cubes cut  Still trapped  Unvented
+    bottom            1     1        3      1          1              1         0
+    top               1     0        1      1          1              0         1  best
+    left              1     0        1      1          1              0         1
+    right             1     0        1      1          1              0         1
+    front             1     0        1      1          1              0         1
+    back              1     0        1      1          1              0         1
+
+    Printed with its bottom down, it traps 3 cells of resin:
+      A cup of 2 cells, lowest at layer 2, row 2, column 2.
+      A sealed chamber of 1 cell, lowest at layer 2, row 2, column 4.
+
+    Holes to drill, in this order:
+      1. Cut 1 cube from layer 1, row 2, column 2, toward the bottom (downward).
+
+    Recounted, the drilled model traps 1 cell of resin:
+      A sealed chamber of 1 cell, lowest at layer 2, row 2, column 4.
+    Any straight hole sideways or down from there to a place that drains would
+    cut a visible cube, split the model or remove a whole piece.
+
+    Slices, laid out as in the model's file:
+      # hidden cube   V visible cube   . air   ~ trapped resin   o hole   * vent
+
+    Layer 1
+      before   after
+      VVVVV    VVVVV
+      V#VVV    VoVVV
+      VVVVV    VVVVV
+
+    Layer 2
+      before   after
+      VVVVV    VVVVV
+      V~V~V    V.V~V
+      VVVVV    VVVVV
+
+    Layer 3
+      before   after
+      VVVVV    VVVVV
+      V~V#V    V.V#V
+      VVVVV    VVVVV
+
+    """
+  expect_report("--vents --down bottom", model, expected)
+}
+
+test "the best side leaves the fewest chambers unvented" with scenarios {
+  model = ["VVVV VVVV VVVV", "V##V V..V VVVV", "V#VV V..V VVVV", "VVVV VVVV VVVV"]
+  expected = """
+    The model is 4 wide, 4 deep and 3 high, with 44 cubes (41 visible) in 1 piece.
+
+    Side down  Chambers  Cups  Trapped  Holes  Cubes cut  Still trapped  Unvented
+    bottom            1     0        4      1          1              0         1
+    top               1     0        4      0          0              4         0
+    left              1     0        4      1          1              0         1
+    right             1     0        4      2          2              0         0  best
+    front             1     0        4      2          2              0         0
+    back              1     0        4      1          1              0         1
+
+    Printed with its right down, it traps 4 cells of resin:
+      A sealed chamber of 4 cells, lowest at layer 2, row 2, column 3.
+
+    Holes to drill, in this order:
+      1. Cut 1 cube from layer 1, row 2, column 3, toward the bottom (sideways).
+      2. Cut 1 cube from layer 1, row 3, column 2, toward the bottom (vent).
+
+    Recounted, the drilled model traps no resin.
+
+    Slices, laid out as in the model's file:
+      # hidden cube   V visible cube   . air   ~ trapped resin   o hole   * vent
+
+    Layer 1
+      before   after
+      VVVV     VVVV
+      V##V     V#oV
+      V#VV     V*VV
+      VVVV     VVVV
+
+    Layer 2
+      before   after
+      VVVV     VVVV
+      V~~V     V..V
+      V~~V     V..V
+      VVVV     VVVV
+
+    """
+  expect_report("--vents", model, expected)
 }

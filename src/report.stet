@@ -9,18 +9,22 @@ import ./pockets { Pocket }
 import ./slices
 
 // Compares the six orientations, and then gives the plan for `down`, or else for the best of them.
-pub fn write(model: Model, down: Side?, max_length: Int?) -> Text {
-  all = outcomes.compare(model, max_length)
+pub fn write(model: Model, down: Side?, max_length: Int?, with_vents: Bool = false) -> Text {
+  all = outcomes.compare(model, max_length, with_vents)
   best = outcomes.best(all)
   chosen = all[Int(down else best.down)]
   var sections: List<Text> = [
     describe_model(model),
-    compare(all, best.down),
+    compare(all, best.down, with_vents),
     describe_trapped(chosen),
   ]
   if chosen.before.volume() > 0 {
     sections.push(list_holes(chosen))
     sections.push(describe_remains(chosen, max_length))
+    if not chosen.unvented.is_empty() {
+      sections.push("No vent can be made for:\n{list_pockets(chosen.unvented)}")
+    }
+
     sections.push(slices.draw(chosen))
   }
 
@@ -34,10 +38,11 @@ fn describe_model(model: Model) -> Text {
   "The model is {size}, with {cubes} in {pieces.count(model.cubes).with_noun("piece")}.\n"
 }
 
-fn compare(all: [Outcome], best: Side) -> Text {
+fn compare(all: [Outcome], best: Side, with_vents: Bool) -> Text {
   var rows: List<List<Text>> = [
     ["Side down", "Chambers", "Cups", "Trapped", "Holes", "Cubes cut", "Still trapped"],
   ]
+  if with_vents { rows[0].push("Unvented") }
   for outcome in all {
     counts = [
       outcome.before.pockets.count(pocket => pocket.kind is :chamber),
@@ -48,11 +53,12 @@ fn compare(all: [Outcome], best: Side) -> Text {
       outcome.after.volume(),
     ]
     var row: List<Text> = [outcome.down.name] + counts.map(count => count.with_commas())
+    if with_vents { row.push(outcome.unvented.size.with_commas()) }
     if outcome.down == best { row.push("best") }
     rows.push(row)
   }
 
-  unicode.format_table(rows, [:left, :right, :right, :right, :right, :right, :right])
+  unicode.format_table(rows, [:left, :right, :right, :right, :right, :right, :right, :right])
 }
 
 fn describe_trapped(outcome: Outcome) -> Text {
@@ -73,9 +79,9 @@ fn list_holes(outcome: Outcome) -> Text {
 }
 
 fn describe_hole(hole: Hole, down: Side) -> Text {
-  slope = if hole.toward == down { "downward" } else { "sideways" }
+  kind = if hole.is_vent { "vent" } else if hole.toward == down { "downward" } else { "sideways" }
   first_cube = place(hole.first)
-  "Cut {hole.length.with_noun("cube")} from {first_cube}, toward the {hole.toward.name} ({slope})."
+  "Cut {hole.length.with_noun("cube")} from {first_cube}, toward the {hole.toward.name} ({kind})."
 }
 
 fn describe_remains(outcome: Outcome, max_length: Int?) -> Text {

@@ -1,5 +1,5 @@
 import ./plain { Shape, next_toward }
-import ./samples { ShortLimit, at, draw, random_model }
+import ./samples { ShortLimit, at, draw, random_hollow_model, random_model }
 
 // Returns the numbers in a line, in order.
 fn numbers(line: Str) -> List<Int> {
@@ -95,6 +95,49 @@ test "a user who follows the printed holes does no harm, and gets the printed fi
 test "the same holds for many models, with each side down" {
   down = each(Side.all)
   for seed in 0..10 { check_report(random_model(u64(seed)), down, none) }
+}
+
+// Follows a report that has vents, and then plugs the drain holes.
+fn check_vents(model: Model, down: Side, max_length: Int?) {
+  report = write(model, down, max_length, with_vents: true)
+  before = plain.shape_of(model)
+  var drains = List<Point>(), vents = List<Point>()
+  hole_lines = report.lines().filter(line => line.contains(". Cut "))
+  for index, line in hole_lines {
+    (shape, cubes) = (before.without(drains + vents), cubes_to_cut(line))
+    expect numbers(line)[0] == index + 1 and cubes.size <= (max_length else cubes.size)
+    expect cubes.all(cube => shape.cubes.has(cube) and not shape.visible.has(cube))
+    expect shape.stays_whole(cubes)
+    if line.ends_with("(vent).") { vents.extend(cubes) } else { drains.extend(cubes) }
+  }
+
+  after = before.without(drains + vents)
+  if not before.trapped(down).is_empty() { check_resin(report, "Recounted", after, down) }
+
+  unvented = before.unvented(drains, vents, down)
+  row = report.lines().first_where(line => line.starts_with(down.name))
+    else panic("a side has a row")
+  expect numbers(row)[3..]
+    == [hole_lines.size, drains.size + vents.size, after.trapped(down).size, unvented.size]
+  if unvented.is_empty() {
+    expect not report.contains("No vent")
+    return
+  }
+
+  expected = pockets_after(report, "Printed with").filter(line => {
+    [_, layer, lowest_row, column] = numbers(line) else panic("a pocket has four numbers")
+    unvented.any(chamber => chamber.has(at(column - 1, lowest_row - 1, layer - 1)))
+  })
+
+  expect pockets_after(report, "No vent can be made for:") == expected
+}
+
+test "a user who follows the printed vents does no harm, and is told of each unvented chamber" (
+  seed: u64,
+  down: Side,
+  max_length: ShortLimit?,
+) {
+  check_vents(random_hollow_model(seed), down, max_length)
 }
 
 test "a hole is called downward or sideways by how the model stands on the printer" {

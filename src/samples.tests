@@ -5,12 +5,14 @@ import ./model { Model }
 import ./model_file
 
 // Builds a model from a drawing that has its layers side by side, with the bottom one on the left.
-pub fn draw(lines: [Str]) -> Model {
+pub fn draw(lines: [Str]) -> Model { model_file.parse(file_of(lines)) }
+
+pub fn file_of(lines: [Str]) -> Text {
   layers = List.filled_by(lines[0].words().count(), layer => {
     lines.map(line => line.words().list()[layer]).join("\n")
   })
 
-  model_file.parse(layers.join("\n\n"))
+  layers.join("\n\n")
 }
 
 pub fn at(column: Int, row: Int, layer: Int) -> Point { Point { column, row, layer } }

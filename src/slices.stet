@@ -1,24 +1,28 @@
 // Draws the trapped liquid in the layers of the model's file, before and after drilling. The layers
 // aren't turned with the model, so that a place in a slice is the same place in the file.
 import ./geometry { Point }
+import ./holes
 import ./outcomes { Outcome, Survey }
 
 const resin: u8 = '~'
 const hole: u8 = 'o'
+const vent: u8 = '*'
 
 const legend = "# hidden cube   V visible cube   . air   ~ trapped resin   o hole"
+const vent_legend = "   * vent"
 const before_title = "before"
 const gap = "   "
 
 // Neighboring layers that look the same, counted from 1.
 type Run { first: Int, last: Int, picture: Text }
 
-// Leaves out the layers that have no resin and no hole.
+// Leaves out the layers that have no resin, no hole and no vent.
 pub fn draw(outcome: Outcome) -> Text {
+  vents = Set.of(holes.vent_cubes(outcome.holes))
   var runs = List<Run>()
   for layer in 0..outcome.before.model.bounds().layers {
-    picture = draw_layer(outcome, layer)
-    if not picture.has(resin) and not picture.has(hole) { continue }
+    picture = draw_layer(outcome, vents, layer)
+    if not picture.has(resin) and not picture.has(hole) and not picture.has(vent) { continue }
     if edit runs.last() is some(run) and run.last == layer and run.picture == picture {
       run.last += 1
     } else {
@@ -26,7 +30,9 @@ pub fn draw(outcome: Outcome) -> Text {
     }
   }
 
-  var text = "Slices, laid out as in the model's file:\n  {legend}\n"
+  var text = "Slices, laid out as in the model's file:\n  {legend}"
+  if outcome.with_vents { text.add(vent_legend) }
+  text.add("\n")
   titles = side_by_side(outcome, before_title, "after")
   for run in runs { text.add("\n{run.title()}\n{titles}{run.picture}") }
   text
@@ -36,7 +42,7 @@ fn Run.title(self) -> Text {
   if @first == @last { "Layer {@first}" } else { "Layers {@first} to {@last}" }
 }
 
-fn draw_layer(outcome: Outcome, layer: Int) -> Text {
+fn draw_layer(outcome: Outcome, vents: Set<Point>, layer: Int) -> Text {
   bounds = outcome.before.model.bounds()
   var picture = ""
   for row in 0..bounds.rows {
@@ -45,7 +51,15 @@ fn draw_layer(outcome: Outcome, layer: Int) -> Text {
       point = Point { column, row, layer }
       before.push(symbol_at(outcome.before, point))
       is_hole = outcome.before.model.cubes.has(point) and not outcome.after.model.cubes.has(point)
-      after.push(if is_hole { hole } else { symbol_at(outcome.after, point) })
+      after.push(
+        if not is_hole {
+          symbol_at(outcome.after, point)
+        } else if vents.has(point) {
+          vent
+        } else {
+          hole
+        }
+      )
     }
 
     picture.add(side_by_side(outcome, before, after))

@@ -109,4 +109,27 @@ test "each cell of a slice is drawn in its place in the file" (seed: u64, down: 
   }
 }
 
+test "the slices show every cube of a vent, and only those, as a vent" (seed: u64, down: Side) {
+  outcome = Outcome(samples.random_hollow_model(seed), down, none, with_vents: true)
+  var drawn = Set<Point>(), first = 0, last = 0, row = 0
+  for line in draw(outcome).lines()[2..] {
+    match line.words().list() {
+      [] | ["before", "after"] => row = 0
+      ["Layer", only] => (first, last) = (number(only), number(only))
+      ["Layers", from, "to", to] => (first, last) = (number(from), number(to))
+      [_, right] => {
+        for column, symbol in right.bytes {
+          if symbol != '*' { continue }
+          for layer in first - 1..last { drawn.add(Point { column, row, layer }) }
+        }
+
+        row += 1
+      }
+      else => panic("an unexpected line")
+    }
+  }
+
+  expect drawn == Set.of(outcome.holes.filter(cut => cut.is_vent).flat_map(cut => cut.cubes()))
+}
+
 fn number(text: Str) -> Int { text.to_int() else panic("a layer's number") }
