@@ -36,6 +36,30 @@ test "no vent is made where it would fill with resin" {
   expect vents_in([wall, "V#VVV V..#V V.V#V V.V#V VVV#V", wall]) == [(at(3, 1, 1), :top, 4)]
 }
 
+test "holes and vents take turns for as long as each makes another possible" {
+  wall = "VVVVVVVVVV VVVVVVVVVV VVVVVVVVVV"
+  model = draw([wall, "VVVVVVVVVV .##.###.#V VVVV#VVV#V", wall])
+  expect plan(model, :bottom, 2, with_vents: true).map(hole => (hole.first.column, hole.is_vent))
+    == [(2, false), (4, true), (6, false), (8, true)]
+  check_plan(model, :bottom, 2)
+}
+
+test "the order holds where several vents come between two runs of drain holes" {
+  // A search found this model.
+  check_plan(
+    draw([
+      "VVVVVV VVVVVV VVVVVV",
+      "VVVVVV V..#.# VVVVVV",
+      "V#V#VV V#..#V VVV#VV",
+      "VVVVVV #.###V VVVVVV",
+      "VVVVVV V###.V VVVVVV",
+      "VVVVVV V#VVVV VVVVVV",
+    ]),
+    :front,
+    none,
+  )
+}
+
 // Returns the drain holes that have the priority of the best allowed one. Some may split the model.
 fn best_drains(shape: Shape, down: Side, max_length: Int?) -> List<List<Point>> {
   cuts = shape.draining_cuts(down)
