@@ -47,6 +47,8 @@ pub type Outcome {
   }
   // No hole splits the model, or removes a piece of it whole.
   claim holes.keep_it_whole(@before.model, @holes)
+  // No resin stays in a hole or a vent.
+  claim planner.all_run_dry(@after.model, @down, @holes)
 
 pub fn Outcome.new(
   model: Model,
@@ -54,7 +56,9 @@ pub fn Outcome.new(
   max_length: Int?,
   with_vents: Bool = false,
 ) -> Outcome {
-  claim result.down == down and result.before.model == model
+  claim result.down == down and result.before.model == model and result.with_vents == with_vents
+  claim result.holes == planner.plan(model, down, max_length, with_vents)
+  claim with_vents or (planner.has_no_vent(result.holes) and result.unvented.is_empty())
   claim planner.are_allowed(model, down, max_length, result.holes)
   claim planner.has_no_hole_left(result.after.model, down, max_length)
 
@@ -72,13 +76,51 @@ pub fn Outcome.new(
   Outcome { down, before, holes: planned, after, with_vents, unvented }
 }
 
+// With any side down, asking for vents never leaves more resin inside.
+pub proof fn vents_leave_no_more_resin(model: Model, down: Side, max_length: Int?) {
+  claim if Outcome(model, down, max_length, true) returns vented {
+    if Outcome(model, down, max_length, false) returns plain {
+      vented.after.trapped.points().size() <= plain.after.trapped.points().size()
+    }
+  }
+
+  planner.vents_only_add(model, down, max_length)
+  if Outcome(model, down, max_length, true) returns vented {
+    if Outcome(model, down, max_length, false) returns plain {
+      more_holes_leave_no_more(plain, vented)
+    }
+  }
+}
+
+// The further holes hold no resin themselves, and all that drained without them still does.
+proof fn more_holes_leave_no_more(fewer: Outcome, more: Outcome) {
+  require fewer.down == more.down, fewer.before.model == more.before.model
+  require planner.starts_with(more.holes, fewer.holes)
+  claim more.after.trapped.points().size() <= fewer.after.trapped.points().size()
+
+  spec further = fewer.after.model.cubes.points().filter(cube => holes.is_cut(more.holes, cube))
+  prove every cube: Point {
+    if holes.is_cut(fewer.holes, cube) { holes.is_cut(more.holes, cube) }
+  }
+
+  prove drainage.is_without(more.after.model, fewer.after.model, further.keys())
+  drainage.still_drains(fewer.after.model, more.after.model, further.keys(), more.down)
+  prove every cell: Point {
+    if more.after.trapped.has(cell) { fewer.after.trapped.has(cell) }
+  }
+
+  pigeonhole(more.after.trapped.points().keys(), cell => cell, fewer.after.trapped.points().keys())
+}
+
 pub fn Outcome.cubes_cut(self) -> Int { @holes.sum(hole => hole.length) }
 
 // Returns an outcome for each side, in the order of `Side.all`.
 pub fn compare(model: Model, max_length: Int?, with_vents: Bool = false) -> List<Outcome> {
   claim result.size == Side.all.size
   claim every index, outcome in result {
-    outcome.down == Side.all[index] and outcome.before.model == model
+    outcome.down == Side.all[index]
+      and outcome.before.model == model
+      and outcome.with_vents == with_vents
   }
 
   claim every outcome in result {

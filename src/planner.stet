@@ -34,10 +34,11 @@ type Planner {
   claim holes.keep_it_whole(@original, @chosen)
   claim holes.is_drilled(@model, @original, @chosen)
   claim are_allowed(@original, @down, @max_length, @chosen)
+  claim all_run_dry(@model, @down, @chosen)
   claim drainage.holds_the_trapped_cells(@trapped, @model, @down)
 
 // `level` is the height of the lowest trapped cell that flowed into the hole when it was offered.
-data Candidate { hole: Hole, level: Int }
+data Candidate { hole: Hole, level: Int } where not hole.is_vent
 
 // Returns the holes in the order in which to make them.
 pub fn plan(model: Model, down: Side, max_length: Int?, with_vents: Bool = false) -> List<Hole> {
@@ -53,14 +54,38 @@ pub fn plan(model: Model, down: Side, max_length: Int?, with_vents: Bool = false
     if holes.is_drilled(drilled, model, result) { has_no_hole_left(drilled, down, max_length) }
   }
 
+  // No liquid stays in a hole.
+  claim every drilled: Model {
+    if holes.is_drilled(drilled, model, result) { all_run_dry(drilled, down, result) }
+  }
+
+  // Asking for vents only adds to the plan.
+  claim starts_with(result, drained_without_vents(model, down, max_length).chosen)
+  claim if not with_vents {
+    result == drained_without_vents(model, down, max_length).chosen and has_no_vent(result)
+  }
+
   var planner = drained_without_vents(model, down, max_length)
   if with_vents { planner.let_air_in(model) }
 
-  proof none_left_in_any_copy(model, down, max_length, planner.chosen, planner.model)
+  proof same_in_any_copy(model, down, max_length, planner.chosen, planner.model)
   planner.chosen
 }
 
+pub proof fn vents_only_add(model: Model, down: Side, max_length: Int?) {
+  claim if plan(model, down, max_length, true) returns with_vents {
+    if plan(model, down, max_length, false) returns without_vents {
+      starts_with(with_vents, without_vents)
+    }
+  }
+}
+
 fn drained_without_vents(model: Model, down: Side, max_length: Int?) -> Planner {
+  claim identical(result.original, model)
+    and result.down == down
+    and result.max_length == max_length
+  claim has_no_hole_left(result.model, down, max_length) and has_no_vent(result.chosen)
+
   proof whole_at_first(model)
   var planner = Planner {
     original: proof_only(model),
@@ -76,11 +101,19 @@ fn drained_without_vents(model: Model, down: Side, max_length: Int?) -> Planner 
 
 // Adds vents, then the drain holes that they make possible, and so on until nothing is added.
 fn Planner.let_air_in(edit self, undrilled: Model) {
+  proved require has_no_hole_left(@model, @down, @max_length)
+  claim has_no_hole_left(@model, @down, @max_length)
+  claim starts_with(@chosen, old @chosen)
+
   @vent_finder = VentFinder(undrilled, @trapped, @down, @max_length)
   while @add_vents() {
+    invariant has_no_hole_left(@model, @down, @max_length) and starts_with(@chosen, old @chosen)
+
     // Each vent has offered the holes beside it, so there's no need to look at every wall each
     // time.
     loop {
+      invariant starts_with(@chosen, old @chosen)
+
       @take_turns()
       if not @add_vents() { break }
     }
@@ -91,26 +124,40 @@ fn Planner.let_air_in(edit self, undrilled: Model) {
 
 // Returns whether it added any.
 fn Planner.add_vents(edit self) -> Bool {
+  claim starts_with(@chosen, old @chosen)
+  claim result or identical(@model, old @model)
+
   count = @chosen.size
   while edit @vent_finder is some(finder) and finder.propose(@model) is some(vent) {
+    invariant starts_with(@chosen, old @chosen)
+    invariant @chosen.size > count or identical(@model, old @model)
+
     if @would_run_dry(vent) and is_safe(@model, vent) { @choose(vent) }
   }
 
   @chosen.size > count
 }
 
-// Returns whether the vent's own cells would drain, which they do if one of the lowest has a way
-// out.
+// Returns whether the vent is short enough, cuts only hidden cubes, and would hold no liquid.
 fn Planner.would_run_dry(self, vent: Hole) -> Bool {
-  (vent.toward != @down and @way_out(vent.first) is not none)
-    or (vent.toward != @down.opposite() and @way_out(vent.last()) is not none)
+  claim result == is_dry_vent(@model, @down, @max_length, vent)
+
+  vent.is_vent
+    and vent.length >= 1
+    and vent.length <= (@max_length else vent.length)
+    and ((vent.toward != @down and @way_out(vent.first) is not none)
+      or (vent.toward != @down.opposite() and @way_out(vent.last()) is not none))
+    and vent.cubes().all(cube => @model.at(cube) is :hidden)
 }
 
 fn Planner.add_drain_holes(edit self) {
   claim has_no_hole_left(@model, @down, @max_length)
+  claim adds_drain_holes(@chosen, old @chosen)
 
   // A round starts by looking at every wall, so one that adds nothing shows that no hole is left.
   loop {
+    invariant adds_drain_holes(@chosen, old @chosen)
+
     count = @chosen.size
     @run_round()
     if @chosen.size == count { return }
@@ -118,36 +165,31 @@ fn Planner.add_drain_holes(edit self) {
 }
 
 fn Planner.run_round(edit self) {
+  claim adds_drain_holes(@chosen, old @chosen)
   claim if @chosen.size == old @chosen.size { has_no_hole_left(@model, @down, @max_length) }
 
   @offer_every_wall()
   @take_turns()
-}
-
-fn Planner.take_turns(edit self) {
-  down = @down
-  while @candidates.pop((a, b) => comes_before(a, b, down)) is some(candidate) {
-    invariant if @chosen.size == old @chosen.size {
-      every needed: Hole {
-        if is_needed(@model, @down, @max_length, needed) {
-          will_try(@candidates.items(), needed, @down)
-        }
-      }
-    }
-
-    @take_turn(candidate)
-  }
-
   proof if @chosen.size == old @chosen.size { none_left_if_none_needed(@model, @down, @max_length) }
 }
 
-fn Planner.offer_every_wall(edit self) {
-  claim @only_offered(old self)
-  claim every needed: Hole {
-    if is_needed(@model, @down, @max_length, needed) {
-      will_try(@candidates.items(), needed, @down)
-    }
+fn Planner.take_turns(edit self) {
+  claim adds_drain_holes(@chosen, old @chosen)
+  claim if (old self).will_try_all() and @chosen.size == old @chosen.size {
+    every hole: Hole { not is_needed(@model, @down, @max_length, hole) }
   }
+
+  down = @down
+  while @candidates.pop((a, b) => comes_before(a, b, down)) is some(candidate) {
+    invariant adds_drain_holes(@chosen, old @chosen)
+    invariant if (old self).will_try_all() and @chosen.size == old @chosen.size { @will_try_all() }
+
+    @take_turn(candidate)
+  }
+}
+
+fn Planner.offer_every_wall(edit self) {
+  claim @only_offered(old self) and @will_try_all()
 
   walls = @wet_walls()
   for done, first in walls {
@@ -246,6 +288,7 @@ fn Planner.offer(edit self, hole: Hole) {
 }
 
 fn Planner.take_turn(edit self, candidate: Candidate) {
+  claim adds_drain_holes(@chosen, old @chosen)
   claim @chosen.size > old @chosen.size or @only_offered(old self)
   claim if @chosen.size == old @chosen.size {
     every needed: Hole {
@@ -272,10 +315,9 @@ fn Planner.take_turn(edit self, candidate: Candidate) {
 
   if @would_drain(hole) and is_safe(@model, hole) {
     @choose(hole)
-  } else if hole.length == 1 {
-    proof single_cube_is_refused(@model, @down, @max_length, hole)
   } else {
-    @offer(Hole { ..hole, length: hole.length + 1 })
+    proof same_cubes_are_refused(@model, @down, @max_length, hole)
+    if hole.length != 1 { @offer(Hole { ..hole, length: hole.length + 1 }) }
   }
 }
 
@@ -348,15 +390,21 @@ fn Planner.would_drain(self, hole: Hole) -> Bool {
 }
 
 fn Planner.choose(edit self, hole: Hole) {
-  proved require is_allowed(@model, @down, @max_length, hole)
-  claim @chosen.size == old @chosen.size + 1
+  proved require may_come_next(@model, @down, @max_length, hole)
+  claim @chosen == old @chosen + [hole]
 
   proof whole_after_one_more(@original, @chosen, @model, hole)
   proof one_more_is_allowed(@original, @down, @max_length, @chosen, @model, hole)
   @chosen.push(hole)
   holes.cut(edit @model, hole)
   cubes = hole.cubes()
-  proof hole_runs_dry(old @model, @model, @down, @max_length, hole, cubes, 0)
+  proof if flows_onward(old @model, @down, hole) {
+    hole_runs_dry(old @model, @model, @down, hole, cubes, 0)
+  } else {
+    vent_runs_back(old @model, @model, @down, hole, cubes, cubes.size)
+  }
+
+  proof drainage.still_drains(old @model, @model, cubes, @down)
   drained =
     drainage.drain_through(edit @trapped, cubes, @down, proof_only(old @model), proof_only(@model))
 
@@ -403,11 +451,35 @@ pub spec fn is_allowed(model: Model, down: Side, max_length: Int?, hole: Hole) -
 pub spec fn is_drain(model: Model, down: Side, max_length: Int?, hole: Hole) -> Bool {
   1 <= hole.length <= (max_length else hole.length)
     and holes.is_hidden(model, hole)
-    and hole.toward != down.opposite()
     and is_fed(model, down, hole.first)
-    and every last: Point {
-      if hole.ends_at(last) { leads_out(model, down, last) }
-    }
+    and flows_onward(model, down, hole)
+}
+
+pub spec fn flows_onward(model: Model, down: Side, hole: Hole) -> Bool {
+  hole.toward != down.opposite() and every last: Point {
+    if hole.ends_at(last) { leads_out(model, down, last) }
+  }
+}
+
+// The vent is a row of hidden cubes that's short enough. Liquid can run out of it at either end.
+// Where it starts and ends, and what it touches, are left to the VentFinder.
+pub spec fn is_dry_vent(model: Model, down: Side, max_length: Int?, vent: Hole) -> Bool {
+  vent.is_vent
+    and 1 <= vent.length <= (max_length else vent.length)
+    and holes.is_hidden(model, vent)
+    and (flows_onward(model, down, vent) or flows_back(model, down, vent))
+}
+
+pub spec fn flows_back(model: Model, down: Side, vent: Hole) -> Bool {
+  vent.toward != down and leads_out(model, down, vent.first)
+}
+
+pub spec fn may_come_next(model: Model, down: Side, max_length: Int?, hole: Hole) -> Bool {
+  if hole.is_vent {
+    is_dry_vent(model, down, max_length, hole) and holes.is_whole_with(model, [hole])
+  } else {
+    is_allowed(model, down, max_length, hole)
+  }
 }
 
 pub spec fn is_fed(model: Model, down: Side, cube: Point) -> Bool {
@@ -429,7 +501,7 @@ pub spec fn are_allowed(model: Model, down: Side, max_length: Int?, planned: [Ho
   every index, hole in planned {
     every drilled: Model {
       if holes.is_drilled(drilled, model, planned[..index]) {
-        is_allowed(drilled, down, max_length, hole)
+        may_come_next(drilled, down, max_length, hole)
       }
     }
   }
@@ -437,4 +509,23 @@ pub spec fn are_allowed(model: Model, down: Side, max_length: Int?, planned: [Ho
 
 pub spec fn has_no_hole_left(model: Model, down: Side, max_length: Int?) -> Bool {
   every hole: Hole { not is_allowed(model, down, max_length, hole) }
+}
+
+pub spec fn all_run_dry(drilled: Model, down: Side, planned: [Hole]) -> Bool {
+  every cell: Point {
+    if holes.is_cut(planned, cell) { drainage.can_drain(drilled, down, cell) }
+  }
+}
+
+pub spec fn has_no_vent(planned: [Hole]) -> Bool {
+  every hole in planned { not hole.is_vent }
+}
+
+pub spec fn starts_with(planned: [Hole], earlier: [Hole]) -> Bool {
+  earlier.size <= planned.size and every index, hole in earlier { planned[index] == hole }
+}
+
+spec fn adds_drain_holes(planned: [Hole], earlier: [Hole]) -> Bool {
+  starts_with(planned, earlier)
+    and every index in earlier.size..planned.size { not planned[index].is_vent }
 }

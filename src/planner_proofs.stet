@@ -44,11 +44,11 @@ proof fn one_more_is_allowed(
 ) {
   require are_allowed(original, down, max_length, chosen),
     holes.is_drilled(drilled, original, chosen)
-  require is_allowed(drilled, down, max_length, hole)
+  require may_come_next(drilled, down, max_length, hole)
   claim are_allowed(original, down, max_length, chosen + [hole])
 
   prove every other: Model {
-    if holes.is_drilled(other, original, chosen) { is_allowed(other, down, max_length, hole) }
+    if holes.is_drilled(other, original, chosen) { may_come_next(other, down, max_length, hole) }
   } by {
     model.same_cells(other, drilled)
   }
@@ -59,19 +59,18 @@ proof fn hole_runs_dry(
   before: Model,
   after: Model,
   down: Side,
-  max_length: Int?,
   hole: Hole,
   cubes: [Point],
   from: Int,
 ) {
-  require is_drain(before, down, max_length, hole), drainage.is_without(after, before, cubes)
+  require flows_onward(before, down, hole), drainage.is_without(after, before, cubes)
   require cubes.size == hole.length, 0 <= from <= cubes.size
   require every index, cube in cubes { holes.steps_to(hole.first, hole.toward, cube) == index }
   claim every index in from..cubes.size { drainage.can_drain(after, down, cubes[index]) }
   decreases cubes.size - from
 
   if from < cubes.size {
-    hole_runs_dry(before, after, down, max_length, hole, cubes, from + 1)
+    hole_runs_dry(before, after, down, hole, cubes, from + 1)
     drainage.still_drains(before, after, cubes, down)
     if from + 1 < cubes.size { prove drainage.can_move(cubes[from], cubes[from + 1], down) }
 
@@ -85,8 +84,43 @@ proof fn hole_runs_dry(
   }
 }
 
+// A vent may drain the other way, back through its first cube.
+proof fn vent_runs_back(
+  before: Model,
+  after: Model,
+  down: Side,
+  vent: Hole,
+  cubes: [Point],
+  count: Int,
+) {
+  require flows_back(before, down, vent), drainage.is_without(after, before, cubes)
+  require 0 <= count <= cubes.size
+  require every index, cube in cubes { holes.steps_to(vent.first, vent.toward, cube) == index }
+  claim every index in 0..count { drainage.can_drain(after, down, cubes[index]) }
+  decreases count
+
+  if count > 0 {
+    spec cube = cubes[count - 1]
+    vent_runs_back(before, after, down, vent, cubes, count - 1)
+    drainage.still_drains(before, after, cubes, down)
+    if count > 1 {
+      prove drainage.can_move(cube, cubes[count - 2], down)
+    } else {
+      prove cube == vent.first
+    }
+
+    prove every next: Point {
+      if drainage.can_move(cube, next, down) and drainage.can_drain(after, down, next) {
+        drainage.can_drain(after, down, cube)
+      }
+    } by {
+      drainage.drains_by_way_of(after, down, cube, next)
+    }
+  }
+}
+
 // `drill` makes its own copy of the drilled model, which has to be the same as the planner's.
-proof fn none_left_in_any_copy(
+proof fn same_in_any_copy(
   original: Model,
   down: Side,
   max_length: Int?,
@@ -94,8 +128,11 @@ proof fn none_left_in_any_copy(
   drilled: Model,
 ) {
   require holes.is_drilled(drilled, original, chosen), has_no_hole_left(drilled, down, max_length)
+  require all_run_dry(drilled, down, chosen)
   claim every other: Model {
-    if holes.is_drilled(other, original, chosen) { has_no_hole_left(other, down, max_length) }
+    if holes.is_drilled(other, original, chosen) {
+      has_no_hole_left(other, down, max_length) and all_run_dry(other, down, chosen)
+    }
   } by {
     model.same_cells(other, drilled)
   }
@@ -133,6 +170,14 @@ spec fn will_try(candidates: [Candidate], hole: Hole, down: Side) -> Bool {
   any candidate in candidates { grows_into(candidate.hole, hole, down) }
 }
 
+spec fn Planner.will_try_all(self) -> Bool {
+  every needed: Hole {
+    if is_needed(@model, @down, @max_length, needed) {
+      will_try(@candidates.items(), needed, @down)
+    }
+  }
+}
+
 // A single cube doesn't grow, and it's the same cut whichever way it points.
 spec fn grows_into(start: Hole, hole: Hole, down: Side) -> Bool {
   start.first == hole.first
@@ -143,10 +188,10 @@ spec fn grows_into(start: Hole, hole: Hole, down: Side) -> Bool {
     }
 }
 
-proof fn single_cube_is_refused(model: Model, down: Side, max_length: Int?, hole: Hole) {
-  require hole.length == 1, not is_allowed(model, down, max_length, hole)
+proof fn same_cubes_are_refused(model: Model, down: Side, max_length: Int?, hole: Hole) {
+  require not is_allowed(model, down, max_length, hole)
   claim every other: Hole {
-    if other.length == 1 and grows_into(hole, other, down) {
+    if other.length == hole.length and grows_into(hole, other, down) {
       not is_allowed(model, down, max_length, other)
     }
   } by {
