@@ -1,4 +1,7 @@
-import ./geometry { Bounds, Point, Side, is_step }
+import ./geometry { Bounds, Point, Side, is_step, share_a_face }
+import ./joints { are_joined }
+
+part cell_set_proofs
 
 // A set of cells within a box.
 pub type CellSet { pub readonly bounds: Bounds, flags: List<Bool> }
@@ -151,13 +154,44 @@ pub spec fn is_trail(points: [Point], starts: [Point], sides: [Side]) -> Bool {
   }
 }
 
-// Splits the set into groups whose cells are joined by their faces, and visits each group.
-pub fn CellSet.each_group(self, visit: fn([Point])) {
-  var rest = copy self
-  for index in 0..@flags.size {
-    if rest.flags[index] {
-      visit(rest.remove_reachable([point_at(@bounds, index)], Side.all))
+// Splits the set into groups whose cells are joined by their faces.
+pub fn CellSet.groups(self) -> Groups {
+  claim identical(result.whole, self) and identical(result.rest, self)
+
+  Groups { whole: proof_only(self), rest: self, index: 0 }
+}
+
+// `rest` is the cells of the groups that are still to come.
+pub type Groups { pub readonly whole: ProofOnly<CellSet>, pub readonly rest: CellSet, index: Size }
+  claim every point: Point {
+    if @rest.has(point) {
+      @whole.has(point) and index_of(@rest.bounds, point) >= @index
     }
+  }
+
+pub Groups is Iterator {
+  fn next(edit self) -> List<Point>? {
+    claim identical(@whole, old @whole)
+    claim if result is some(group) {
+      is_split(old @rest, @rest, group) and every a in group {
+        every b in group { are_joined(@whole.points(), a, b) }
+      }
+    } else {
+      every point: Point { not (old @rest).has(point) }
+    }
+
+    while @index < @rest.flags.size {
+      if @rest.flags[@index] {
+        start = point_at(@rest.bounds, @index)
+        group = @rest.remove_reachable([start], Side.all)
+        proof trail_is_one_group(@whole.points(), start, group)
+        return group
+      }
+
+      @index += 1
+    }
+
+    none
   }
 }
 

@@ -7,23 +7,19 @@ import ./joints { are_joined, is_beside, is_row, stays_whole, without }
 
 part pieces_proofs
 
-pub fn count(cubes: CellSet) -> Int {
-  var total = 0
-  cubes.each_group(_ => { total += 1 })
-  total
-}
+pub fn count(cubes: CellSet) -> Int { cubes.groups().count() }
 
 // Returns whether each piece of `before` has exactly one piece of `after` in it. `after` is what
 // remains of the cubes.
 pub fn are_whole(before: CellSet, after: CellSet) -> Bool {
   var unreached = copy after, lost_a_piece = false
-  before.each_group(piece => {
+  for piece in before.groups() {
     if piece.first_where(cube => after.has(cube)) is some(cube) {
       _ = unreached.remove_reachable([cube], Side.all)
     } else {
       lost_a_piece = true
     }
-  })
+  }
 
   not lost_a_piece and unreached.count() == 0
 }

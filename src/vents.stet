@@ -41,13 +41,13 @@ pub fn VentFinder.new(
   max_length: Int?,
 ) -> VentFinder {
   var finder = VentFinder { undrilled: undrilled.cubes, down, max_length }
-  air.sealed_cells(undrilled, []).each_group(cells => {
+  for cells in air.sealed_cells(undrilled, []).groups() {
     number = finder.chambers.size
     lining = cells.filter(cell => cell.neighbors().any(next => undrilled.cubes.has(next)))
     for cell in lining { finder.chamber_at[cell] = number }
     finder.chambers.push(Chamber { lowest: pockets.lowest_cell(cells, down), lining })
     if lining.any(cell => not trapped.has(cell)) { finder.set_state(number, :needs_vent) }
-  })
+  }
 
   finder
 }

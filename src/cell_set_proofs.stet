@@ -1,0 +1,37 @@
+part of cell_set
+
+proof fn trail_is_joined(cells: SpecSet<Point>, starts: [Point], trail: [Point], count: Int) {
+  require 0 <= count <= trail.size, is_trail(trail, starts, Side.all)
+  require every point in trail { cells.has(point) }
+  claim every i in 0..count {
+    any start in starts { are_joined(cells, trail[i], start) }
+  }
+
+  decreases count
+
+  if count > 0 {
+    spec last = trail[count - 1]
+    trail_is_joined(cells, starts, trail, count - 1)
+    joints.joins_itself(cells, last)
+    prove every j in 0..count - 1 {
+      every start in starts {
+        if share_a_face(last, trail[j]) and are_joined(cells, trail[j], start) {
+          are_joined(cells, last, start)
+        }
+      }
+    } by {
+      joints.joins_by_way_of(cells, last, trail[j], start)
+    }
+  }
+}
+
+proof fn trail_is_one_group(cells: SpecSet<Point>, start: Point, trail: [Point]) {
+  require is_trail(trail, [start], Side.all), every point in trail { cells.has(point) }
+  claim every a in trail {
+    every b in trail { are_joined(cells, a, b) }
+  } by {
+    trail_is_joined(cells, [start], trail, trail.size)
+    joints.joins_both_ways(cells, cells, b, start)
+    joints.join_the_same(cells, cells, a, start, b)
+  }
+}
