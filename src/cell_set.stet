@@ -41,6 +41,22 @@ pub spec fn CellSet.points(self) -> SpecSet<Point> {
   SpecSet.of(cells)
 }
 
+// The box's other cells, for claims.
+pub spec fn CellSet.gaps(self) -> SpecSet<Point> {
+  opaque
+
+  claim every point: Point {
+    result.has(point) == (@bounds.has(point) and not @has(point))
+  }
+
+  box = range_list(0, @flags.size).map(index => point_at(@bounds, index))
+  prove every point: Point {
+    if @bounds.has(point) { box[index_of(@bounds, point)] == point }
+  }
+
+  SpecSet.of(box.filter(point => not @has(point)))
+}
+
 pub fn CellSet.count(self) -> Int {
   claim result == @points().size()
 

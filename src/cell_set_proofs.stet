@@ -35,3 +35,39 @@ proof fn trail_is_one_group(cells: SpecSet<Point>, start: Point, trail: [Point])
     joints.join_the_same(cells, cells, a, start, b)
   }
 }
+
+// A flood in all six directions removes exactly the cells that are joined to one of its starts.
+pub proof fn flood_finds_the_joined(
+  cells: SpecSet<Point>,
+  whole: CellSet,
+  kept: CellSet,
+  removed: [Point],
+  starts: [Point],
+) {
+  require every point: Point { cells.has(point) == whole.has(point) }
+  require is_split(whole, kept, removed), is_trail(removed, starts, Side.all)
+  require every start in starts { not kept.has(start) }
+  require every point in removed { is_cut_off(kept, point, Side.all) }
+  claim every point in removed {
+    any start in starts { are_joined(cells, point, start) }
+  }
+
+  claim every point: Point {
+    every start in starts {
+      if are_joined(cells, point, start) { removed.has(point) }
+    }
+  } by {
+    spec part = cells.filter(cell => removed.has(cell))
+    prove every a: Point {
+      every b: Point {
+        if part.has(a) and cells.has(b) and share_a_face(a, b) { part.has(b) }
+      }
+    } by {
+      prove any side in Side.all { is_step(a, side, b) }
+    }
+
+    joints.loose_part_is_apart(cells, part, point, start)
+  }
+
+  trail_is_joined(cells, starts, removed, removed.size)
+}

@@ -71,6 +71,8 @@ pub fn Bounds.has(self, point: Point) -> Bool {
 
 // Returns whether this cell of the box shares a face with the outside.
 pub fn Bounds.is_on_surface(self, point: Point) -> Bool {
+  claim if @has(point) { result == point.neighbors().any(next => not @has(next)) }
+
   point.column == 0
     or point.column == @columns - 1
     or point.row == 0

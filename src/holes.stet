@@ -19,6 +19,8 @@ pub fn Hole.cubes(self) -> List<Point> {
 pub fn Hole.last(self) -> Point { @first.step(@toward, @length - 1) }
 
 pub fn vent_cubes(holes: [Hole]) -> List<Point> {
+  claim every point: Point { result.has(point) == is_in_a_vent(holes, point) }
+
   holes.filter(hole => hole.is_vent).flat_map(vent => vent.cubes())
 }
 
@@ -92,6 +94,10 @@ pub spec fn Hole.ends_at(self, point: Point) -> Bool {
 
 pub spec fn is_cut(holes: [Hole], point: Point) -> Bool {
   any hole in holes { hole.passes_through(point) }
+}
+
+pub spec fn is_in_a_vent(holes: [Hole], point: Point) -> Bool {
+  any hole in holes { hole.is_vent and hole.passes_through(point) }
 }
 
 pub spec fn is_hidden(model: Model, hole: Hole) -> Bool {

@@ -4,6 +4,7 @@ import ./cell_set { CellSet }
 import ./drainage
 import ./geometry { Point, Side }
 import ./holes { Hole }
+import ./joints
 import ./model { Model }
 import ./planner
 import ./pockets { Pocket }
@@ -49,6 +50,27 @@ pub type Outcome {
   claim holes.keep_it_whole(@before.model, @holes)
   // No resin stays in a hole or a vent.
   claim planner.all_run_dry(@after.model, @down, @holes)
+  // Each cell that the holes drain is open to the air with the drain holes plugged, unless its
+  // chamber is listed as unvented.
+  claim if @with_vents {
+    every cell: Point {
+      if drains_without_air(@before, @after, @holes, cell) {
+        pockets.is_in_one_of(@unvented, @before.trapped, cell)
+      }
+    }
+  }
+  // No other is listed.
+  claim every chamber in @unvented {
+    @before.pockets.has(chamber) and any cell: Point {
+      chamber.holds(@before.trapped, cell) and drains_without_air(@before, @after, @holes, cell)
+    }
+  }
+
+spec fn drains_without_air(before: Survey, after: Survey, planned: [Hole], cell: Point) -> Bool {
+  before.trapped.has(cell)
+    and not after.trapped.has(cell)
+    and not air.is_open(before.model, planned, cell)
+}
 
 pub fn Outcome.new(
   model: Model,
@@ -71,6 +93,14 @@ pub fn Outcome.new(
     air.unvented(before.pockets, air.sealed_cells(model, planned), before.trapped, after.trapped)
   } else {
     []
+  }
+
+  prove every chamber in unvented {
+    every cell: Point {
+      if chamber.holds(before.trapped, cell) { before.trapped.has(cell) }
+    }
+  } by {
+    joints.joins_both_ways(before.trapped.points(), before.trapped.points(), chamber.lowest, cell)
   }
 
   Outcome { down, before, holes: planned, after, with_vents, unvented }
