@@ -12,7 +12,6 @@ proof fn trail_is_joined(cells: SpecSet<Point>, starts: [Point], trail: [Point],
   if count > 0 {
     spec last = trail[count - 1]
     trail_is_joined(cells, starts, trail, count - 1)
-    joints.joins_itself(cells, last)
     prove every j in 0..count - 1 {
       every start in starts {
         if share_a_face(last, trail[j]) and are_joined(cells, trail[j], start) {
@@ -62,8 +61,6 @@ pub proof fn flood_finds_the_joined(
       every b: Point {
         if part.has(a) and cells.has(b) and share_a_face(a, b) { part.has(b) }
       }
-    } by {
-      prove any side in Side.all { is_step(a, side, b) }
     }
 
     joints.loose_part_is_apart(cells, part, point, start)

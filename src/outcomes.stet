@@ -114,7 +114,6 @@ pub proof fn vents_leave_no_more_resin(model: Model, down: Side, max_length: Int
     }
   }
 
-  planner.vents_only_add(model, down, max_length)
   if Outcome(model, down, max_length, true) returns vented {
     if Outcome(model, down, max_length, false) returns plain {
       more_holes_leave_no_more(plain, vented)
@@ -133,11 +132,7 @@ proof fn more_holes_leave_no_more(fewer: Outcome, more: Outcome) {
     if holes.is_cut(fewer.holes, cube) { holes.is_cut(more.holes, cube) }
   }
 
-  prove drainage.is_without(more.after.model, fewer.after.model, further.keys())
   drainage.still_drains(fewer.after.model, more.after.model, further.keys(), more.down)
-  prove every cell: Point {
-    if more.after.trapped.has(cell) { fewer.after.trapped.has(cell) }
-  }
 
   pigeonhole(more.after.trapped.points().keys(), cell => cell, fewer.after.trapped.points().keys())
 }

@@ -72,14 +72,6 @@ pub fn plan(model: Model, down: Side, max_length: Int?, with_vents: Bool = false
   planner.chosen
 }
 
-pub proof fn vents_only_add(model: Model, down: Side, max_length: Int?) {
-  claim if plan(model, down, max_length, true) returns with_vents {
-    if plan(model, down, max_length, false) returns without_vents {
-      starts_with(with_vents, without_vents)
-    }
-  }
-}
-
 fn drained_without_vents(model: Model, down: Side, max_length: Int?) -> Planner {
   claim identical(result.original, model)
     and result.down == down
@@ -107,13 +99,9 @@ fn Planner.let_air_in(edit self, undrilled: Model) {
 
   @vent_finder = VentFinder(undrilled, @trapped, @down, @max_length)
   while @add_vents() {
-    invariant has_no_hole_left(@model, @down, @max_length) and starts_with(@chosen, old @chosen)
-
     // Each vent has offered the holes beside it, so there's no need to look at every wall each
     // time.
     loop {
-      invariant starts_with(@chosen, old @chosen)
-
       @take_turns()
       if not @add_vents() { break }
     }
@@ -129,9 +117,6 @@ fn Planner.add_vents(edit self) -> Bool {
 
   count = @chosen.size
   while edit @vent_finder is some(finder) and finder.propose(@model) is some(vent) {
-    invariant starts_with(@chosen, old @chosen)
-    invariant @chosen.size > count or identical(@model, old @model)
-
     if @would_run_dry(vent) and is_safe(@model, vent) { @choose(vent) }
   }
 
@@ -156,8 +141,6 @@ fn Planner.add_drain_holes(edit self) {
 
   // A round starts by looking at every wall, so one that adds nothing shows that no hole is left.
   loop {
-    invariant adds_drain_holes(@chosen, old @chosen)
-
     count = @chosen.size
     @run_round()
     if @chosen.size == count { return }
@@ -181,7 +164,6 @@ fn Planner.take_turns(edit self) {
 
   down = @down
   while @candidates.pop((a, b) => comes_before(a, b, down)) is some(candidate) {
-    invariant adds_drain_holes(@chosen, old @chosen)
     invariant if (old self).will_try_all() and @chosen.size == old @chosen.size { @will_try_all() }
 
     @take_turn(candidate)

@@ -103,11 +103,7 @@ proof fn vent_runs_back(
     spec cube = cubes[count - 1]
     vent_runs_back(before, after, down, vent, cubes, count - 1)
     drainage.still_drains(before, after, cubes, down)
-    if count > 1 {
-      prove drainage.can_move(cube, cubes[count - 2], down)
-    } else {
-      prove cube == vent.first
-    }
+    if count > 1 { prove drainage.can_move(cube, cubes[count - 2], down) }
 
     prove every next: Point {
       if drainage.can_move(cube, next, down) and drainage.can_drain(after, down, next) {

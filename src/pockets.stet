@@ -22,8 +22,6 @@ pub fn find(model: Model, trapped: CellSet, down: Side) -> List<Pocket> {
   var found = List<Pocket>()
   var groups = trapped.groups()
   while groups.next() is some(cells) {
-    invariant identical(groups.whole, trapped)
-    invariant every pocket in found { trapped.has(pocket.lowest) }
     invariant every cell: Point {
       if trapped.has(cell) and not groups.rest.has(cell) { is_in_one_of(found, trapped, cell) }
     }
