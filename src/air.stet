@@ -28,26 +28,16 @@ pub fn sealed_cells(model: Model, planned: [Hole]) -> CellSet {
   }
 
   spec empty = sealed
+  spec cells = empty_when_plugged(model, planned)
   openings = sealed.filter(cell => bounds.is_on_surface(cell))
   open = sealed.remove_reachable(openings, Side.all)
-  proof cell_set.flood_finds_the_joined(
-    empty_when_plugged(model, planned),
-    empty,
-    sealed,
-    open,
-    openings,
-  )
+  proof cell_set.flood_finds_the_joined(cells, empty, sealed, open, openings)
   prove every cell: Point {
     every opening: Point {
-      if are_joined(empty_when_plugged(model, planned), cell, opening) { empty.has(opening) }
+      if are_joined(cells, cell, opening) { empty.has(opening) }
     }
   } by {
-    joints.joins_both_ways(
-      empty_when_plugged(model, planned),
-      empty_when_plugged(model, planned),
-      cell,
-      opening,
-    )
+    joints.joins_both_ways(cells, cells, cell, opening)
   }
 
   sealed
@@ -57,17 +47,32 @@ pub fn sealed_cells(model: Model, planned: [Hole]) -> CellSet {
 // `before` and `after` are the trapped cells, without the holes and with them.
 pub fn unvented(found: [Pocket], sealed: CellSet, before: CellSet, after: CellSet) -> List<Pocket> {
   proved require every pocket in found { before.has(pocket.lowest) }
-  claim every pocket: Pocket {
-    result.has(pocket)
-      == (found.has(pocket) and any cell: Point {
-        pocket.holds(before, cell) and sealed.has(cell) and not after.has(cell)
-      })
+  proved require every cell: Point {
+    if before.has(cell) { pockets.is_in_one_of(found, before, cell) }
+  }
+
+  claim every cell: Point {
+    if before.has(cell) and sealed.has(cell) and not after.has(cell) {
+      pockets.is_in_one_of(result, before, cell)
+    }
+  }
+
+  claim every pocket in result {
+    found.has(pocket) and any cell: Point {
+      pocket.holds(before, cell) and sealed.has(cell) and not after.has(cell)
+    }
   }
 
   airless = sealed.filter(cell => not after.has(cell))
   var others = copy before
   reached = others.remove_reachable(airless, Side.all)
   proof cell_set.flood_finds_the_joined(before.points(), before, others, reached, airless)
+  prove every pocket in found {
+    others.has(pocket.lowest) != any cell in airless { pocket.holds(before, cell) }
+  } by {
+    prove others.has(pocket.lowest) != reached.has(pocket.lowest)
+  }
+
   found.filter(pocket => not others.has(pocket.lowest))
 }
 

@@ -48,6 +48,7 @@ pub type Outcome {
   }
   // No hole splits the model, or removes a piece of it whole.
   claim holes.keep_it_whole(@before.model, @holes)
+  claim @with_vents or (planner.has_no_vent(@holes) and @unvented.is_empty())
   // No resin stays in a hole or a vent.
   claim planner.all_run_dry(@after.model, @down, @holes)
   // Each cell that the holes drain is open to the air with the drain holes plugged, unless its
@@ -80,7 +81,6 @@ pub fn Outcome.new(
 ) -> Outcome {
   claim result.down == down and result.before.model == model and result.with_vents == with_vents
   claim result.holes == planner.plan(model, down, max_length, with_vents)
-  claim with_vents or (planner.has_no_vent(result.holes) and result.unvented.is_empty())
   claim planner.are_allowed(model, down, max_length, result.holes)
   claim planner.has_no_hole_left(result.after.model, down, max_length)
 
@@ -151,6 +151,10 @@ pub fn compare(model: Model, max_length: Int?, with_vents: Bool = false) -> List
   claim every outcome in result {
     planner.are_allowed(model, outcome.down, max_length, outcome.holes)
       and planner.has_no_hole_left(outcome.after.model, outcome.down, max_length)
+  }
+
+  claim every outcome in result {
+    outcome.holes == planner.plan(model, outcome.down, max_length, with_vents)
   }
 
   Side.all.map(down => Outcome(model, down, max_length, with_vents))

@@ -106,6 +106,7 @@ fn Planner.let_air_in(edit self, undrilled: Model) {
       if not @add_vents() { break }
     }
 
+    // This last look is what shows that no hole is left.
     @add_drain_holes()
   }
 }
