@@ -3,9 +3,9 @@
 ## Open questions about the spec
 - **Which chamber is a vent measured from, if its first cube touches several that need one?** Here
   it's the one whose lowest cell is farthest away. The vent opens them all.
-- **May air come in through resin?** Open air is any empty cell that's joined to the outside, so here
-  a vent may end in a cup, or a vented chamber, that still holds resin. The alternative is to count
-  only the cells that drain, which would leave more chambers unvented.
+- **May air come in through resin?** Open air is any empty cell that's joined to the outside, so
+  here a vent may end in a cup, or a vented chamber, that still holds resin. The alternative is to
+  count only the cells that drain, which would leave more chambers unvented.
 
 ## Rules that must always hold
 1. A cell is called trapped exactly when its liquid can't leave by moving sideways or downward.

@@ -10,7 +10,8 @@ Build it with `stet build`, which writes tmp/main, and run it:
 
 - `--down SIDE` gives the plan for that side down, in place of the best one. The sides are bottom,
   top, left, right, front and back.
-- `--max-length CUBES` allows no longer hole.
+- `--max-length CUBES` allows no longer hole or vent.
+- `--vents` also plans [vents](#vents), which let air into the chambers that drain.
 - `-` in place of the file reads standard input.
 
 It exits with 0 after a report, even if resin is left. It exits with 1 for a mistake in the model,
@@ -79,19 +80,63 @@ Volumes are in cells. A *sealed chamber* has no opening, and a *cup* has only wa
 upward. The best orientation leaves the least resin after drilling, and then needs the fewest holes.
 Places and slices always follow the file, counting from 1, whichever side is down.
 
+## Vents
+A sealed chamber with one hole holds its resin like an upturned bottle. With `--vents`, each sealed
+chamber from which any resin drains also gets a vent, so that it would be open to the outside even
+with every drain hole plugged. Cups need none.
+
+    tmp/main examples/stopper.txt --vents --down bottom
+
+The report on [examples/stopper.txt](examples/stopper.txt) then has these parts:
+
+    Side down  Chambers  Cups  Trapped  Holes  Cubes cut  Still trapped  Unvented
+    bottom            1     0        6      2          3              0         0
+
+    Holes to drill, in this order:
+      1. Cut 1 cube from layer 1, row 2, column 2, toward the bottom (downward).
+      2. Cut 2 cubes from layer 4, row 2, column 3, toward the top (vent).
+
+    Layers 4 to 5
+      before   after
+      VVVVV    VVVVV
+      VV#VV    VV*VV
+      VVVVV    VVVVV
+
+A vent is a straight row of hidden cubes, in any direction, from the chamber to open air, which may
+be in a chamber that's already vented. It touches no earlier hole or vent, and holds no resin
+itself. One that needn't go through another chamber is preferred, then the highest, the shortest,
+and the farthest from the chamber's lowest cell. A vent may make further drain holes possible, and
+those are listed after it. [NOTES.md](NOTES.md) has the exact rules.
+
+Slices draw a vent as `*`, and "Holes" and "Cubes cut" include the vents. "Unvented" counts the
+chambers that drain but can't be given one. The best orientation leaves the least resin, then the
+fewest of those, and then needs the fewest holes. The knob has only its foot to cut, so its report
+says this, and the exit code is still 0:
+
+    No vent can be made for:
+      A sealed chamber of 22 cells, lowest at layer 3, row 2, column 3.
+
 ## What's proved and what's tested
-Proved, for every model, orientation and limit on length:
+Proved, for every model, orientation and limit on length, with vents or without:
 - A cell is counted as trapped exactly when it's empty and has no way out by moves sideways or
   downward, between empty cells that share a face. So liquid never passes an edge or a corner.
-- The resin that's left is found by that same rule, on the model with exactly the planned holes. The
-  volumes before and after drilling count each trapped cell once.
-- The planner only proposes holes through hidden cubes, and the drilled model has every visible one.
-- After each hole, in the listed order, no piece of the model is split or gone.
-- When its turn comes, each hole is a straight row, sideways or downward, that's no longer than the
-  limit. Trapped resin can flow into its first cube, and from its last to a place that drains.
-- Resin is only left where the drilled model has no further hole that would meet all those rules.
-- Of the six plans, the best leaves the least resin. Ties go to the fewest holes, the fewest cubes
-  cut, the least resin before drilling, and then the earlier row of the table.
+- The resin that's left is found by that same rule, on the model with exactly the planned holes and
+  vents. The volumes before and after drilling count each trapped cell once.
+- The planner only proposes holes and vents through hidden cubes, and the drilled model has every
+  visible one.
+- After each hole or vent, in the listed order, no piece of the model is split or gone.
+- When its turn comes, each drain hole is a straight row, sideways or downward, that's no longer
+  than the limit. Trapped resin can flow into its first cube, and from its last to a place that
+  drains.
+- Each vent is a straight row that's no longer than the limit, and resin can run out of it as soon
+  as it's cut. No resin stays in a hole or a vent. Without `--vents`, the plan has no vent.
+- Resin is only left where the drilled model has no further drain hole that would meet those rules.
+- With `--vents`, a chamber is listed as unvented exactly when some of its resin drains from a cell
+  that wouldn't be open to the outside with every drain hole plugged.
+- With any side down, asking for vents never leaves more resin inside.
+- Of the six plans, the best leaves the least resin. Ties go to the fewest unvented chambers, the
+  fewest holes, the fewest cubes cut, the least resin before drilling, and then the earlier row of
+  the table.
 
 The proofs begin with the model as it was read, and end with the plans before they're put into
 words. They cover the runs that finish: that the program always ends, and never crashes, is only
@@ -102,12 +147,14 @@ finished model has no piece that's split or gone. That count of the pieces is on
 
 Only tested, with examples and against a slow, plain version on random models, with any side down:
 - Reading the file: which drawings are refused, and where each cube and its visible mark land.
-- The order of the holes: each is the lowest that's allowed, then the shortest, and then one that
-  points down. No shorter part of a hole would safely drain as much. They're chosen one at a time,
-  so another plan may need fewer, or now and then leave less resin.
-- Telling chambers from cups, and each one's volume and lowest cell.
-- The report: its table, its figures and places, "downward" and "sideways", the reasons that it
-  gives for resin that's left, and the slices.
+- The order of the drain holes: each is the lowest that's allowed, then the shortest, and then one
+  that points down. No shorter part of a hole would safely drain as much. They're chosen one at a
+  time, so another plan may need fewer, or now and then leave less resin.
+- Choosing the vents: where each starts and ends, what it touches, their order, their turns with the
+  drain holes, and that a chamber is only left unvented where no vent is allowed.
+- Telling chambers from cups, each one's volume and lowest cell, and that none is listed twice.
+- The report: its table, its figures and places, "downward", "sideways" and "vent", the reasons
+  that it gives for resin that's left, and the slices.
 
 The options and exit codes are tested with examples.
 
@@ -117,3 +164,8 @@ size where many holes would cut a part loose. A brush of 5,000 rods that meet on
 100 cubes long, takes about 20 seconds, and one of 9,800 rods, 140 cubes long, about 90. A chain of
 500 hollow beads that any hole would break takes about 3 seconds, and twice as many take four times
 as long.
+
+With `--vents`, hollow boxes, foams, brushes and random models take up to about 2.5 times as long.
+The exception is a long chain of beads that drain easily, but whose best vents would each break it.
+That's quick without vents, while with them 400 beads take about a second, and twice as many take
+four times as long.

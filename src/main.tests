@@ -522,3 +522,15 @@ test "the best side leaves the fewest chambers unvented" with scenarios {
     """
   expect_report("--vents", model, expected)
 }
+
+const stopper: [u8] = embed "../examples/stopper.txt"
+
+test "the example stopper gets a vent through its top, and the knob can't have one" with scenarios {
+  with_tool(() => {
+    expect run_command("- --vents --down bottom", input: stopper).stdout
+      .contains("  2. Cut 2 cubes from layer 4, row 2, column 3, toward the top (vent).\n")
+    expect run_command("- --vents", input: knob).stdout.contains(
+      "No vent can be made for:\n  A sealed chamber of 22 cells, lowest at layer 3, row 2, column 3.\n"
+    )
+  })
+}

@@ -28,8 +28,8 @@ draw 61 '(x % 2 && y % 2 && z % 2) ? "." : "#"'
 "$PROGRAM" model --vents > report
 expect_line 'bottom 27,000 0 27,000 54,000 54,000 0 0 best'
 
-# A row of 20,000 chambers, each of which can only drain into the vent of the one before it. So holes
-# and vents take turns, and looking at the whole model in each turn would take hours.
+# A row of 20,000 chambers, each of which can only drain into the vent of the one before it. So
+# holes and vents take turns, and looking at the whole model in each turn would take hours.
 awk 'function row(start, cell) {
   printf "%s", start; for (i = 0; i < 20000; i++) printf "%s", cell; print "V"
 }
