@@ -1,23 +1,23 @@
 # Notes
 
 ## Open questions about the spec
-- **Which chamber is a vent measured from, if its first cube touches several that need one?** Here
-  it's the one whose lowest cell is farthest away. The vent opens them all.
-- **May air come in through resin?** Open air is any empty cell that's joined to the outside, so
-  here a vent may end in a cup, or a vented chamber, that still holds resin. The alternative is to
-  count only the cells that drain, which would leave more chambers unvented.
+- **What should `--wide` do where widening would cut a visible cube, or split the model?** The ticket
+  makes no exception, but rules 3 and 4 forbid both. Here the hole is still made, and is widened by
+  all but the cubes that those rules keep, so it may stay narrow in places. Its line gives only the
+  number that are cut. The alternatives are to leave such a hole narrow, or to choose another.
 
 ## Rules that must always hold
 1. A cell is called trapped exactly when its liquid can't leave by moving sideways or downward.
 2. Liquid never passes between cubes that meet only at an edge or a corner.
-3. No hole passes through a surface that I marked as visible.
-4. No hole splits my model in two.
+3. No hole passes through a surface that I marked as visible, even when it's widened.
+4. No hole splits my model in two, even when it's widened.
 5. The volume that's reported after drilling is what's really trapped in the model with those holes.
 6. Liquid is left inside only if no further allowed hole leads from it to a place that drains.
 7. With `--vents`, a chamber that drains, and isn't reported as unvented, would still be open to the
    outside if I plugged every drain hole.
 8. No vent cuts a visible cube or splits my model, in the listed order.
 9. With any side down, asking for vents never leaves more resin inside.
+10. No resin stays in a widened hole.
 
 ## Other rules
 - A whole cube is marked as visible, which protects all six of its faces.
@@ -29,10 +29,12 @@
 - Everything outside the model's box is open air, below it too, as if it stood on supports.
 - A cell that has any way out counts as drained. Surface tension and air pressure are ignored, so a
   chamber that's left unvented counts as drained too.
-- A drain hole is a straight row of cubes, one cube wide, that leads sideways or downward. Trapped
-  resin flows into its first cube, and from its last to a cell that drains, by any face that liquid
-  can use. So it needn't cross a whole wall, and it may lead into a pocket that's already drained.
-- A drain hole of one cube is said to point the way that it comes out, and downward if it can.
+- A drain hole is chosen as a straight row of cubes, one cube wide, that leads sideways or downward.
+  Trapped resin flows into its first cube, and from its last to a cell that drains, by any face that
+  liquid can use. So it needn't cross a whole wall, and it may lead into a pocket that's already
+  drained.
+- A drain hole of one cube is said to point the way that it comes out: downward if it can, and
+  otherwise to the first such side in the table's order.
 - The lowest resin is drained first, even where a hole higher up would be shorter. Within a level
   the shortest hole wins, and then one that points down.
 - If the lowest resin in a pocket can't be reached, a hole higher up drains as much as it can.
@@ -47,7 +49,8 @@
 With `--vents`:
 - Open air is every empty cell that's joined to the outside by faces, in the model with the vents so
   far but no drain holes. Each sealed chamber of the undrilled model from which any resin drains
-  needs a vent, until its cells are open air.
+  needs a vent, until its cells are open air. So a vent may end in a cup, or a vented chamber, that
+  still holds resin.
 - A vent is a straight row of hidden cubes, in any direction, that obeys `--max-length`, and neither
   splits a piece nor removes one whole. It shares no face with an earlier hole or vent, and once
   it's cut, its own cells drain.
@@ -60,3 +63,18 @@ With `--vents`:
   the undrilled model, whichever way it points. Then comes the highest first cube, the shortest
   vent, the first cube that's farthest from the chamber's lowest cell (adding the differences in
   layer, row and column), the one that's earliest in the file, and the table's earliest direction.
+- A vent whose first cube touches several chambers that need one opens them all, and is measured
+  from the one whose lowest cell is farthest.
+
+With `--wide`:
+- Each drain hole is chosen as a narrow one, and widened at once. The next hole or vent is chosen on
+  the model as that leaves it. Vents aren't widened, and `--max-length` limits only a hole's length.
+- Widening cuts the cubes that share a face with the hole's long sides, but not those beyond its
+  ends, nor those underneath a sideways hole. A hole of one cube goes by the way it's said to point.
+- A visible cube stays, and so does one whose loss would split a piece or remove the last of it. If
+  the hidden cubes can all go, they do.
+- Otherwise they're taken one at a time, from the hole's first cube to its last and in the table's
+  order of sides, and then in the reverse order, until no more can go.
+- The further cubes are part of the drain hole: in the slices, in "Cubes cut" and the choice of the
+  best side, when the drain holes are plugged, and as something that a later vent mustn't touch.
+- A chamber that drains only by way of the further cubes needs a vent like any other.
