@@ -5,10 +5,23 @@ import ./pieces
 
 // A straight row of cubes to cut. Liquid may enter the first and leave the last by any face, so a
 // hole needn't cross a whole wall. A vent is a hole that's made to let air in.
-pub data Hole { first: Point, toward: Side, length: Int, is_vent: Bool = false }
+pub data Hole {
+  first: Point,
+  toward: Side,
+  length: Int,
+  is_vent: Bool = false,
+  widening: List<Point> = [],  // the further cubes that are cut beside the row
+}
 
-// Returns the cubes that the hole removes, starting with the first.
+// Returns all the cubes that the hole removes.
 pub fn Hole.cubes(self) -> List<Point> {
+  claim every point: Point { result.has(point) == @removes(point) }
+
+  @row() + @widening
+}
+
+// Returns the cubes along the hole's length, starting with the first.
+pub fn Hole.row(self) -> List<Point> {
   claim result.size == @length
   claim every index, cube in result { steps_to(@first, @toward, cube) == index }
   claim every point: Point { result.has(point) == @passes_through(point) }
@@ -88,29 +101,33 @@ pub spec fn Hole.passes_through(self, point: Point) -> Bool {
   0 <= steps_to(@first, @toward, point) < @length
 }
 
+pub spec fn Hole.removes(self, point: Point) -> Bool {
+  @passes_through(point) or @widening.has(point)
+}
+
 pub spec fn Hole.ends_at(self, point: Point) -> Bool {
   steps_to(@first, @toward, point) == @length - 1
 }
 
 pub spec fn is_cut(holes: [Hole], point: Point) -> Bool {
-  any hole in holes { hole.passes_through(point) }
+  any hole in holes { hole.removes(point) }
 }
 
 pub spec fn is_in_a_vent(holes: [Hole], point: Point) -> Bool {
-  any hole in holes { hole.is_vent and hole.passes_through(point) }
+  any hole in holes { hole.is_vent and hole.removes(point) }
 }
 
 pub spec fn is_hidden(model: Model, hole: Hole) -> Bool {
   every point: Point {
-    if hole.passes_through(point) { model.at(point) is :hidden }
+    if hole.removes(point) { model.at(point) is :hidden }
   }
 }
 
-// Each hole passes only through hidden cubes that no earlier hole has removed.
+// Each hole cuts only hidden cubes that no earlier hole has removed.
 pub spec fn can_be_cut(model: Model, holes: [Hole]) -> Bool {
   every index, hole in holes {
     every point: Point {
-      if hole.passes_through(point) {
+      if hole.removes(point) {
         model.at(point) is :hidden and not is_cut(holes[..index], point)
       }
     }

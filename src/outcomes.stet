@@ -137,7 +137,7 @@ proof fn more_holes_leave_no_more(fewer: Outcome, more: Outcome) {
   pigeonhole(more.after.trapped.points().keys(), cell => cell, fewer.after.trapped.points().keys())
 }
 
-pub fn Outcome.cubes_cut(self) -> Int { @holes.sum(hole => hole.length) }
+pub fn Outcome.cubes_cut(self) -> Int { @holes.sum(hole => hole.length + hole.widening.size) }
 
 // Returns an outcome for each side, in the order of `Side.all`.
 pub fn compare(model: Model, max_length: Int?, with_vents: Bool = false) -> List<Outcome> {
@@ -184,7 +184,8 @@ pub spec fn is_better(a: Outcome, b: Outcome) -> Bool {
   if a.after.volume() != b.after.volume() { return a.after.volume() < b.after.volume() }
   if a.unvented.size != b.unvented.size { return a.unvented.size < b.unvented.size }
   if a.holes.size != b.holes.size { return a.holes.size < b.holes.size }
-  (cut_by_a, cut_by_b) = (a.holes.sum(hole => hole.length), b.holes.sum(hole => hole.length))
+  cut_by_a = a.holes.sum(hole => hole.length + hole.widening.size)
+  cut_by_b = b.holes.sum(hole => hole.length + hole.widening.size)
   if cut_by_a != cut_by_b { return cut_by_a < cut_by_b }
   a.before.volume() < b.before.volume()
 }

@@ -25,8 +25,9 @@ type Planner {
   down: Side,
   max_length: Int?,
   candidates: Heap<Candidate> = Heap(),
-  // The holes that have grown through each cube. They start again if a cell beside it drains.
-  watching: Map<Point, List<Hole>> = Map(),
+  // The first cube and the direction of each hole that has grown through a cube. They start again
+  // if a cell beside it drains.
+  watching: Map<Point, List<(Point, Side)>> = Map(),
   chosen: List<Hole> = [],
   vent_finder: VentFinder? = none,
 }
@@ -37,8 +38,11 @@ type Planner {
   claim all_run_dry(@model, @down, @chosen)
   claim drainage.holds_the_trapped_cells(@trapped, @model, @down)
 
+// A narrow drain hole. It doesn't hold a Hole, whose list would slow the heap down.
 // `level` is the height of the lowest trapped cell that flowed into the hole when it was offered.
-data Candidate { hole: Hole, level: Int } where not hole.is_vent
+data Candidate { first: Point, toward: Side, length: Int, level: Int }
+
+fn Candidate.hole(self) -> Hole { Hole { first: @first, toward: @toward, length: @length } }
 
 // Returns the holes in the order in which to make them.
 pub fn plan(model: Model, down: Side, max_length: Int?, with_vents: Bool = false) -> List<Hole> {
@@ -133,7 +137,7 @@ fn Planner.would_run_dry(self, vent: Hole) -> Bool {
     and vent.length <= (@max_length else vent.length)
     and ((vent.toward != @down and @way_out(vent.first) is not none)
       or (vent.toward != @down.opposite() and @way_out(vent.last()) is not none))
-    and vent.cubes().all(cube => @model.at(cube) is :hidden)
+    and vent.row().all(cube => @model.at(cube) is :hidden)
 }
 
 fn Planner.add_drain_holes(edit self) {
@@ -267,7 +271,8 @@ fn Planner.offer(edit self, hole: Hole) {
 
   level = @inlet_level(hole.first) else return
   down = @down
-  @candidates.push(Candidate { hole, level }, (a, b) => comes_before(a, b, down))
+  candidate = Candidate { first: hole.first, toward: hole.toward, length: hole.length, level }
+  @candidates.push(candidate, (a, b) => comes_before(a, b, down))
 }
 
 fn Planner.take_turn(edit self, candidate: Candidate) {
@@ -276,13 +281,13 @@ fn Planner.take_turn(edit self, candidate: Candidate) {
   claim if @chosen.size == old @chosen.size {
     every needed: Hole {
       if is_needed(@model, @down, @max_length, needed)
-          and grows_into(candidate.hole, needed, @down) {
+          and grows_into(candidate.hole(), needed, @down) {
         will_try(@candidates.items(), needed, @down)
       }
     }
   }
 
-  hole = candidate.hole
+  hole = candidate.hole()
 
   // Since it was offered, another hole may have drained its lowest inlet.
   if @inlet_level(hole.first) != candidate.level {
@@ -306,7 +311,7 @@ fn Planner.take_turn(edit self, candidate: Candidate) {
 
 fn Planner.watch(edit self, hole: Hole) {
   for cube in [hole.first, hole.last()] {
-    @watching.get_or_insert(cube, []).push_unique(Hole { ..hole, length: 2 })
+    @watching.get_or_insert(cube, []).push_unique((hole.first, hole.toward))
   }
 }
 
@@ -355,7 +360,7 @@ fn is_safe(model: Model, hole: Hole) -> Bool {
   proved require hole.length >= 1, holes.is_hidden(model, hole)
   claim result == holes.is_whole_with(model, [hole])
 
-  cut = hole.cubes()
+  cut = hole.row()
   proof same_cut(model, hole, cut)
   pieces.survives_cut(model.cubes, cut)
 }
@@ -369,7 +374,7 @@ fn Planner.would_drain(self, hole: Hole) -> Bool {
     and hole.toward != @down.opposite()
     and @inlet_level(hole.first) is not none
     and @way_out(hole.last()) is not none
-    and hole.cubes().all(cube => @model.at(cube) is :hidden)
+    and hole.row().all(cube => @model.at(cube) is :hidden)
 }
 
 fn Planner.choose(edit self, hole: Hole) {
@@ -380,7 +385,7 @@ fn Planner.choose(edit self, hole: Hole) {
   proof one_more_is_allowed(@original, @down, @max_length, @chosen, @model, hole)
   @chosen.push(hole)
   holes.cut(edit @model, hole)
-  cubes = hole.cubes()
+  cubes = hole.row()
   proof if flows_onward(old @model, @down, hole) {
     hole_runs_dry(old @model, @model, @down, hole, cubes, 0)
   } else {
@@ -407,7 +412,7 @@ fn Planner.reconsider(edit self, cube: Point) {
 
   @offer_alone(cube)
   if @watching.swap_remove(cube) is some(waiting) {
-    for hole in waiting { @offer(hole) }
+    for (first, toward) in waiting { @offer(Hole { first, toward, length: 2 }) }
   }
 }
 
@@ -415,11 +420,11 @@ fn Planner.reconsider(edit self, cube: Point) {
 // breaks ties, in the order of the model's file.
 inline fn comes_before(a: Candidate, b: Candidate, down: Side) -> Bool {
   if a.level != b.level { return a.level < b.level }
-  if a.hole.length != b.hole.length { return a.hole.length < b.hole.length }
-  tie_breaker(a.hole, down) < tie_breaker(b.hole, down)
+  if a.length != b.length { return a.length < b.length }
+  tie_breaker(a, down) < tie_breaker(b, down)
 }
 
-fn tie_breaker(hole: Hole, down: Side) -> (Bool, Int, Int, Int, Int) {
+fn tie_breaker(hole: Candidate, down: Side) -> (Bool, Int, Int, Int, Int) {
   (hole.toward != down, hole.first.layer, hole.first.row, hole.first.column, Int(hole.toward))
 }
 

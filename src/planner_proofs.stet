@@ -163,7 +163,7 @@ spec fn holds(model: Model, hole: Hole, holder: Point) -> Bool {
 }
 
 spec fn will_try(candidates: [Candidate], hole: Hole, down: Side) -> Bool {
-  any candidate in candidates { grows_into(candidate.hole, hole, down) }
+  any candidate in candidates { grows_into(candidate.hole(), hole, down) }
 }
 
 spec fn Planner.will_try_all(self) -> Bool {

@@ -131,7 +131,7 @@ fn VentFinder.offer(edit self, model: Model, first: Point, toward: Side, length:
 fn VentFinder.assess(self, model: Model, vent: Hole) -> Candidate? {
   distance = try vent.first.neighbors().filter_map(cell => @distance_by_way_of(cell, vent)).max()
   var ends_at_air = false, ends_at_old_air = false
-  for index, cube in vent.cubes() {
+  for index, cube in vent.row() {
     if model.at(cube) is not :hidden { return none }
     for next in cube.neighbors() {
       match @space(model, next) {
