@@ -225,3 +225,23 @@ fn touches(cube: Point, cells: Set<Point>) -> Bool { neighbors(cube).any(next =>
 pub fn Shape.stays_whole(self, cut: [Point]) -> Bool {
   groups(@cubes).all(piece => groups(piece.difference(Set.of(cut))).size == 1)
 }
+
+// Returns the further cubes that widen a hole, which hasn't been cut yet.
+pub fn Shape.widening(self, row: [Point], toward: Side, down: Side) -> List<Point> {
+  wanted = row
+    .flat_map(cube => {
+      Side.all.map(side => next_toward(cube, side)).filter(next => {
+        is_in_line = height(next, toward) != height(cube, toward)
+        not is_in_line and height(next, down) >= height(cube, down)
+      })
+    })
+    .filter(cube => @cubes.has(cube) and not @visible.has(cube))
+  if @stays_whole(row + wanted) { return wanted }
+
+  var cut = List<Point>()
+  for cube in wanted + wanted.reversed() {
+    if not cut.has(cube) and @stays_whole(row + cut + [cube]) { cut.push(cube) }
+  }
+
+  cut
+}
