@@ -155,6 +155,15 @@ pub fn Shape.draining_cuts(self, down: Side) -> List<Cut> {
   cuts
 }
 
+// Returns the way that a hole of just this cube is said to point.
+pub fn Shape.way_out(self, cube: Point, down: Side) -> Side? {
+  wet = @trapped(down)
+  Side.all.sorted_by(side => side != down).first_where(side => {
+    next = next_toward(cube, side)
+    moves(cube, down).has(next) and not @cubes.has(next) and not wet.has(next)
+  })
+}
+
 fn moves(point: Point, down: Side) -> List<Point> {
   neighbors(point).filter(next => height(next, down) <= height(point, down))
 }

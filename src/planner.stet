@@ -5,7 +5,8 @@
 // level, it takes the shortest hole from a trapped cell to one that drains, again and again.
 //
 // A hole starts at each hidden cube that trapped liquid would flow into, and grows by one cube in
-// each of its turns, until it breaks out or another hole has drained that liquid.
+// each of its turns, until it breaks out or another hole has drained that liquid. Any
+// widening comes after it's chosen.
 import ./cell_set { CellSet }
 import ./drainage
 import ./geometry { Point, Side, share_a_face }
@@ -14,6 +15,7 @@ import ./joints
 import ./model { Model }
 import ./pieces
 import ./vents { VentFinder }
+import ./widening
 
 part planner_proofs
 
@@ -24,6 +26,7 @@ type Planner {
   trapped: CellSet,
   down: Side,
   max_length: Int?,
+  is_wide: Bool,
   candidates: Heap<Candidate> = Heap(),
   // The first cube and the direction of each hole that has grown through a cube. They start again
   // if a cell beside it drains.
@@ -45,7 +48,13 @@ data Candidate { first: Point, toward: Side, length: Int, level: Int }
 fn Candidate.hole(self) -> Hole { Hole { first: @first, toward: @toward, length: @length } }
 
 // Returns the holes in the order in which to make them.
-pub fn plan(model: Model, down: Side, max_length: Int?, with_vents: Bool = false) -> List<Hole> {
+pub fn plan(
+  model: Model,
+  down: Side,
+  max_length: Int?,
+  with_vents: Bool = false,
+  is_wide: Bool = false,
+) -> List<Hole> {
   // No hole passes through a visible cube.
   claim holes.can_be_cut(model, result)
 
@@ -64,19 +73,19 @@ pub fn plan(model: Model, down: Side, max_length: Int?, with_vents: Bool = false
   }
 
   // Asking for vents only adds to the plan.
-  claim starts_with(result, drained_without_vents(model, down, max_length).chosen)
+  claim starts_with(result, drained_without_vents(model, down, max_length, is_wide).chosen)
   claim if not with_vents {
-    result == drained_without_vents(model, down, max_length).chosen and has_no_vent(result)
+    result == drained_without_vents(model, down, max_length, is_wide).chosen and has_no_vent(result)
   }
 
-  var planner = drained_without_vents(model, down, max_length)
+  var planner = drained_without_vents(model, down, max_length, is_wide)
   if with_vents { planner.let_air_in(model) }
 
   proof same_in_any_copy(model, down, max_length, planner.chosen, planner.model)
   planner.chosen
 }
 
-fn drained_without_vents(model: Model, down: Side, max_length: Int?) -> Planner {
+fn drained_without_vents(model: Model, down: Side, max_length: Int?, is_wide: Bool) -> Planner {
   claim identical(result.original, model)
     and result.down == down
     and result.max_length == max_length
@@ -89,6 +98,7 @@ fn drained_without_vents(model: Model, down: Side, max_length: Int?) -> Planner 
     trapped: drainage.trapped_cells(model, down),
     down,
     max_length,
+    is_wide,
   }
 
   planner.add_drain_holes()
@@ -377,15 +387,19 @@ fn Planner.would_drain(self, hole: Hole) -> Bool {
     and hole.row().all(cube => @model.at(cube) is :hidden)
 }
 
-fn Planner.choose(edit self, hole: Hole) {
-  proved require may_come_next(@model, @down, @max_length, hole)
-  claim @chosen == old @chosen + [hole]
+fn Planner.choose(edit self, narrow: Hole) {
+  proved require may_come_next(@model, @down, @max_length, narrow)
+  claim @chosen.size == old @chosen.size + 1 and starts_with(@chosen, old @chosen)
+  claim @chosen[@chosen.size - 1].is_vent == narrow.is_vent
 
-  proof whole_after_one_more(@original, @chosen, @model, hole)
-  proof one_more_is_allowed(@original, @down, @max_length, @chosen, @model, hole)
+  var hole = narrow
+  holes.cut(edit @model, narrow)
+  if @is_wide and not hole.is_vent { hole.widening = widening.widen(edit @model, @down, narrow) }
+
+  proof whole_after_one_more(@original, @chosen, old @model, hole)
+  proof one_more_is_allowed(@original, @down, @max_length, @chosen, old @model, hole)
   @chosen.push(hole)
-  holes.cut(edit @model, hole)
-  cubes = hole.row()
+  cubes = hole.cubes()
   proof if flows_onward(old @model, @down, hole) {
     hole_runs_dry(old @model, @model, @down, hole, cubes, 0)
   } else {

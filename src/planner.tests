@@ -1,5 +1,5 @@
 import ./plain { Cut, Shape }
-import ./samples { ShortLimit, at, draw, random_model }
+import ./samples { ShortLimit, at, draw, random_hollow_model, random_model }
 
 // Returns the hole that leads straight away from a trapped cell.
 fn straight(inlet: Point, toward: Side, length: Int) -> Hole {
@@ -134,19 +134,22 @@ test "a hole ends where it breaks out, and doesn't go on as a groove along the s
 }
 
 // Replays a plan on the plain version, which finds every hole that's allowed at each step.
-fn check_plan(model: Model, down: Side, max_length: Int?) {
+fn check_plan(model: Model, down: Side, max_length: Int?, is_wide: Bool = false) {
   var shape = plain.shape_of(model)
-  for hole in plan(model, down, max_length) {
+  for hole in plan(model, down, max_length, is_wide: is_wide) {
     cuts = shape.draining_cuts(down)
     matches =
-      cuts.filter(cut => cut.cubes == hole.cubes() and cut.is_downward == (hole.toward == down))
+      cuts.filter(cut => cut.cubes == hole.row() and cut.is_downward == (hole.toward == down))
     made = matches.min_by(cut => cut.priority(down)) else panic("the hole drains nothing")
     expect is_allowed(shape, made, max_length)
     for better in cuts.filter(cut => cut.priority(down) < made.priority(down)) {
       expect not is_allowed(shape, better, max_length)
     }
 
-    shape = shape.without(made.cubes)
+    if hole.length == 1 { expect hole.toward == shape.way_out(hole.first, down) }
+    further: List<Point> = if is_wide { shape.widening(made.cubes, hole.toward, down) } else { [] }
+    expect Set.of(hole.widening) == Set.of(further)
+    shape = shape.without(made.cubes + further)
     expect not shape.trapped(down).has(made.inlet)
   }
 
@@ -191,6 +194,29 @@ test "the order holds where a growing hole meets other resin, or another hole" {
 
   // Another hole drains its lowest inlet, but not the one above it.
   check_plan(random_model(74251), :bottom, none)
+}
+
+test "a wide hole may drain another pocket, which then needs no hole of its own" {
+  model = draw(["VVVV VVVV VVVV VVVV", "VVVV V.## VV#V VV.V", "VVVV VVVV VVVV VVVV"])
+  expect plan(model, :bottom, none).size == 2
+  expect plan(model, :bottom, none, is_wide: true)
+    == [Hole { ..straight(at(1, 1, 1), :right, 2), widening: [at(2, 1, 2)] }]
+}
+
+test "each wide hole is the best that's allowed once the earlier ones are widened" (
+  seed: u64,
+  down: Side,
+  max_length: ShortLimit?,
+) {
+  check_plan(random_model(seed), down, max_length, is_wide: true)
+  check_plan(random_hollow_model(seed), down, max_length, is_wide: true)
+}
+
+test "the same holds for wide holes in many models, with each side down" {
+  down = each(Side.all)
+  for seed in 0..20 {
+    check_plan(random_model(u64(seed)), down, none, is_wide: true)
+  }
 }
 
 // The tests below don't say what a hole is. They cut rows of cubes, and see what runs out.

@@ -70,11 +70,12 @@ fn best_drains(shape: Shape, down: Side, max_length: Int?) -> List<List<Point>> 
 }
 
 // Replays a plan on the plain version, which finds every hole and vent that's allowed at each step.
-fn check_plan(model: Model, down: Side, max_length: Int?) {
+fn check_plan(model: Model, down: Side, max_length: Int?, is_wide: Bool = false) {
   shape = plain.shape_of(model)
   lowest = pockets.find(model, drainage.trapped_cells(model, down), down).map(found => found.lowest)
-  planned = plan(model, down, max_length, with_vents: true)
-  expect planned.first_items(plan(model, down, max_length).size) == plan(model, down, max_length)
+  planned = plan(model, down, max_length, with_vents: true, is_wide: is_wide)
+  without_vents = plan(model, down, max_length, is_wide: is_wide)
+  expect planned.first_items(without_vents.size) == without_vents
 
   var drains = List<Point>(), vents = List<Point>(), is_venting = false
   for index in 0..=planned.size {
@@ -93,8 +94,15 @@ fn check_plan(model: Model, down: Side, max_length: Int?) {
       expect hole.cubes() == next_vent?.cubes and hole.toward == next_vent?.toward
       vents.extend(hole.cubes())
     } else {
-      expect next_drains.has(hole.cubes())
-        and shape.without(drains + vents).stays_whole(hole.cubes())
+      drilled = shape.without(drains + vents)
+      expect next_drains.has(hole.row()) and drilled.stays_whole(hole.row())
+      further: List<Point> = if is_wide {
+        drilled.widening(hole.row(), hole.toward, down)
+      } else {
+        []
+      }
+
+      expect Set.of(hole.widening) == Set.of(further)
       drains.extend(hole.cubes())
     }
   }
@@ -112,4 +120,32 @@ test "each hole and vent is the best that's allowed in its turn, and none is lef
 test "the same holds for many models, with each side down" {
   down = each(Side.all)
   for seed in 0..10 { check_plan(random_hollow_model(u64(seed)), down, none) }
+}
+
+test "a vent isn't widened, and keeps clear of the cubes that widen a hole" {
+  wall = "VVVVVVV VVVVVVV VVVVVVV"
+  model = draw([wall, "V####VV V...VVV VVVVVVV", wall])
+  expect plan(model, :bottom, none, with_vents: true).map(hole => hole.cubes())
+    == [[at(1, 1, 0)], [at(3, 1, 0)]]
+  expect plan(model, :bottom, none, with_vents: true, is_wide: true).map(hole => hole.cubes())
+    == [[at(1, 1, 0), at(2, 1, 0)]]
+
+  longer = draw([wall, "V#####V V....VV VVVVVVV", wall])
+  expect plan(longer, :bottom, none, with_vents: true, is_wide: true).map(hole => hole.cubes())
+    == [[at(1, 1, 0), at(2, 1, 0)], [at(4, 1, 0)]]
+}
+
+test "each wide hole and each vent is the best that's allowed in its turn, and none is left" (
+  seed: u64,
+  down: Side,
+  max_length: ShortLimit?,
+) {
+  check_plan(random_hollow_model(seed), down, max_length, is_wide: true)
+}
+
+test "the same holds for wide holes in many models, with each side down" {
+  down = each(Side.all)
+  for seed in 0..10 {
+    check_plan(random_hollow_model(u64(seed)), down, none, is_wide: true)
+  }
 }
