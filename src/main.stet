@@ -11,6 +11,7 @@ data Options {
   down: Side?,           // plan for this side down, in place of the best one
   max_length: Length?,   // allow no hole through more cubes than this
   vents: Bool,           // also plan vents, which let air into the chambers that drain
+  wide: Bool,            // widen each drain hole, for thick resin
 }
 
 type Length = Int where it >= 1, "must be at least 1"
@@ -29,7 +30,7 @@ fn main() -> u8 {
     return io.report(1, "drain: {system.unquoted_line(mistake.message())}")
   }
 
-  text = report.write(model, options.down, options.max_length, options.vents)
+  text = report.write(model, options.down, options.max_length, options.vents, options.wide)
   io.write_stdout(text) catch e { return io.report(3, "drain: the report is incomplete: {e}") }
 
   0

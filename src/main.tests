@@ -534,3 +534,415 @@ test "the example stopper gets a vent through its top, and the knob can't have o
     )
   })
 }
+
+test "a downward hole is widened on four sides" with scenarios {
+  model = [
+    "##### ##### ##### ##### #####",
+    "##### ##### ##### ##### #####",
+    "##### ##### ##.## ##### #####",
+    "##### ##### ##### ##### #####",
+    "##### ##### ##### ##### #####",
+  ]
+  expected = """
+    The model is 5 wide, 5 deep and 5 high, with 124 cubes (0 visible) in 1 piece.
+
+    Side down  Chambers  Cups  Trapped  Holes  Cubes cut  Still trapped
+    bottom            1     0        1      1         10              0  best
+    top               1     0        1      1         10              0
+    left              1     0        1      1         10              0
+    right             1     0        1      1         10              0
+    front             1     0        1      1         10              0
+    back              1     0        1      1         10              0
+
+    Printed with its bottom down, it traps 1 cell of resin:
+      A sealed chamber of 1 cell, lowest at layer 3, row 3, column 3.
+
+    Holes to drill, in this order:
+      1. Cut 2 cubes from layer 2, row 3, column 3, toward the bottom (downward), and 8 more to widen it.
+
+    Recounted, the drilled model traps no resin.
+
+    Slices, laid out as in the model's file:
+      # hidden cube   V visible cube   . air   ~ trapped resin   o hole
+
+    Layers 1 to 2
+      before   after
+      #####    #####
+      #####    ##o##
+      #####    #ooo#
+      #####    ##o##
+      #####    #####
+
+    Layer 3
+      before   after
+      #####    #####
+      #####    #####
+      ##~##    ##.##
+      #####    #####
+      #####    #####
+
+    """
+  expect_report("--wide", model, expected)
+}
+
+test "a sideways hole is widened on three sides" with scenarios {
+  model = [
+    "##### ##### ##### ##### #####",
+    "##### ##### ##### ##### #####",
+    "##### ##### ##..# ##### #####",
+    "##### ##### ##### ##### #####",
+    "##### ##### ##### ##### #####",
+  ]
+  expected = """
+    The model is 5 wide, 5 deep and 5 high, with 123 cubes (0 visible) in 1 piece.
+
+    Side down  Chambers  Cups  Trapped  Holes  Cubes cut  Still trapped
+    bottom            1     0        2      1          4              0  best
+    top               1     0        2      1          4              0
+    left              1     0        2      1         10              0
+    right             1     0        2      1          5              0
+    front             1     0        2      1          4              0
+    back              1     0        2      1          4              0
+
+    Printed with its bottom down, it traps 2 cells of resin:
+      A sealed chamber of 2 cells, lowest at layer 3, row 3, column 3.
+
+    Holes to drill, in this order:
+      1. Cut 1 cube from layer 3, row 3, column 5, toward the right (sideways), and 3 more to widen it.
+
+    Recounted, the drilled model traps no resin.
+
+    Slices, laid out as in the model's file:
+      # hidden cube   V visible cube   . air   ~ trapped resin   o hole
+
+    Layer 3
+      before   after
+      #####    #####
+      #####    ####o
+      ##~~#    ##..o
+      #####    ####o
+      #####    #####
+
+    Layer 4
+      before   after
+      #####    #####
+      #####    #####
+      #####    ####o
+      #####    #####
+      #####    #####
+
+    """
+  expect_report("--wide --down bottom", model, expected)
+}
+
+test "--max-length limits a wide hole's length alone" with scenarios {
+  model = [
+    "##### ##### ##### ##### #####",
+    "##### ##### ##### ##### #####",
+    "##### ##### ##.## ##### #####",
+    "##### ##### ##### ##### #####",
+    "##### ##### ##### ##### #####",
+  ]
+  expected = """
+    The model is 5 wide, 5 deep and 5 high, with 124 cubes (0 visible) in 1 piece.
+
+    Side down  Chambers  Cups  Trapped  Holes  Cubes cut  Still trapped
+    bottom            1     0        1      1         10              0  best
+    top               1     0        1      1         10              0
+    left              1     0        1      1         10              0
+    right             1     0        1      1         10              0
+    front             1     0        1      1         10              0
+    back              1     0        1      1         10              0
+
+    Printed with its left down, it traps 1 cell of resin:
+      A sealed chamber of 1 cell, lowest at layer 3, row 3, column 3.
+
+    Holes to drill, in this order:
+      1. Cut 2 cubes from layer 3, row 3, column 2, toward the left (downward), and 8 more to widen it.
+
+    Recounted, the drilled model traps no resin.
+
+    Slices, laid out as in the model's file:
+      # hidden cube   V visible cube   . air   ~ trapped resin   o hole
+
+    Layer 2
+      before   after
+      #####    #####
+      #####    #####
+      #####    oo###
+      #####    #####
+      #####    #####
+
+    Layer 3
+      before   after
+      #####    #####
+      #####    oo###
+      ##~##    oo.##
+      #####    oo###
+      #####    #####
+
+    Layer 4
+      before   after
+      #####    #####
+      #####    #####
+      #####    oo###
+      #####    #####
+      #####    #####
+
+    """
+  expect_report("--wide --down left --max-length 2", model, expected)
+}
+
+test "the next hole may drain into the cubes that widen one" with scenarios {
+  model = [
+    "####### ####### ####### ####### #######",
+    "####### ####### ####### ####### #######",
+    "####### ####### ##.#.## ####### #######",
+    "####### ####### ####### ####### #######",
+    "####### ####### ####### ####### #######",
+  ]
+  expected = """
+    The model is 7 wide, 5 deep and 5 high, with 173 cubes (0 visible) in 1 piece.
+
+    Side down  Chambers  Cups  Trapped  Holes  Cubes cut  Still trapped
+    bottom            2     0        2      2         13              0  best
+    top               2     0        2      2         13              0
+    left              2     0        2      2         15              0
+    right             2     0        2      2         15              0
+    front             2     0        2      2         13              0
+    back              2     0        2      2         13              0
+
+    Printed with its bottom down, it traps 2 cells of resin:
+      A sealed chamber of 1 cell, lowest at layer 3, row 3, column 3.
+      A sealed chamber of 1 cell, lowest at layer 3, row 3, column 5.
+
+    Holes to drill, in this order:
+      1. Cut 2 cubes from layer 2, row 3, column 3, toward the bottom (downward), and 8 more to widen it.
+      2. Cut 1 cube from layer 3, row 3, column 4, toward the bottom (downward), and 2 more to widen it.
+
+    Recounted, the drilled model traps no resin.
+
+    Slices, laid out as in the model's file:
+      # hidden cube   V visible cube   . air   ~ trapped resin   o hole
+
+    Layers 1 to 2
+      before    after
+      #######   #######
+      #######   ##o####
+      #######   #ooo###
+      #######   ##o####
+      #######   #######
+
+    Layer 3
+      before    after
+      #######   #######
+      #######   ###o###
+      ##~#~##   ##.o.##
+      #######   ###o###
+      #######   #######
+
+    """
+  expect_report("--wide --down bottom", model, expected)
+}
+
+test "the cubes that widen the holes count in choosing the best side" with scenarios {
+  model = [
+    "###### ###### ######",
+    "###### ###### ######",
+    "###### ##.### ######",
+    "###### ###.## ######",
+    "###### ###### ######",
+  ]
+  expected = """
+    The model is 6 wide, 5 deep and 3 high, with 88 cubes (0 visible) in 1 piece.
+
+    Side down  Chambers  Cups  Trapped  Holes  Cubes cut  Still trapped
+    bottom            2     0        2      2          8              0
+    top               2     0        2      2          8              0
+    left              2     0        2      2          6              0  best
+    right             2     0        2      2          6              0
+    front             2     0        2      2          9              0
+    back              2     0        2      2          6              0
+
+    Printed with its left down, it traps 2 cells of resin:
+      A sealed chamber of 1 cell, lowest at layer 2, row 3, column 3.
+      A sealed chamber of 1 cell, lowest at layer 2, row 4, column 4.
+
+    Holes to drill, in this order:
+      1. Cut 1 cube from layer 1, row 3, column 3, toward the bottom (sideways), and 3 more to widen it.
+      2. Cut 1 cube from layer 1, row 4, column 4, toward the left (downward), and 1 more to widen it.
+
+    Recounted, the drilled model traps no resin.
+
+    Slices, laid out as in the model's file:
+      # hidden cube   V visible cube   . air   ~ trapped resin   o hole
+
+    Layer 1
+      before   after
+      ######   ######
+      ######   ##o###
+      ######   ##oo##
+      ######   ##oo##
+      ######   ###o##
+
+    Layer 2
+      before   after
+      ######   ######
+      ######   ######
+      ##~###   ##.###
+      ###~##   ###.##
+      ######   ######
+
+    """
+  expect_report("--wide", model, expected)
+}
+
+test "widening may drain another chamber" with scenarios {
+  model = [
+    "###### ###### ###### ###### ###### ###### ######",
+    "###### ###### ###### ###### ###### ###### ######",
+    "###### ###### ###### ###### ####.# ###### ######",
+    "###### ###### ###### ###.## ###### ###### ######",
+    "###### ###### ###### ###### ###### ###### ######",
+    "###### ###### ###### ###### ###### ###### ######",
+    "###### ###### ###### ###### ###### ###### ######",
+  ]
+  expected = """
+    The model is 6 wide, 7 deep and 7 high, with 292 cubes (0 visible) in 1 piece.
+
+    Side down  Chambers  Cups  Trapped  Holes  Cubes cut  Still trapped
+    bottom            2     0        2      1          8              0  best
+    top               2     0        2      2         12              0
+    left              2     0        2      2         23              0
+    right             2     0        2      2         13              0
+    front             2     0        2      1          8              0
+    back              2     0        2      2         11              0
+
+    Printed with its bottom down, it traps 2 cells of resin:
+      A sealed chamber of 1 cell, lowest at layer 4, row 4, column 4.
+      A sealed chamber of 1 cell, lowest at layer 5, row 3, column 5.
+
+    Holes to drill, in this order:
+      1. Cut 2 cubes from layer 4, row 4, column 5, toward the right (sideways), and 6 more to widen it.
+
+    Recounted, the drilled model traps no resin.
+
+    Slices, laid out as in the model's file:
+      # hidden cube   V visible cube   . air   ~ trapped resin   o hole
+
+    Layer 4
+      before   after
+      ######   ######
+      ######   ######
+      ######   ####oo
+      ###~##   ###.oo
+      ######   ####oo
+      ######   ######
+      ######   ######
+
+    Layer 5
+      before   after
+      ######   ######
+      ######   ######
+      ####~#   ####.#
+      ######   ####oo
+      ######   ######
+      ######   ######
+      ######   ######
+
+    """
+  expect_report("--wide --down bottom", model, expected)
+}
+
+test "a vent isn't widened" with scenarios {
+  model = [
+    "##### ##### ##### ##### ##### ##### #####",
+    "##### ##### ##### ##### ##### ##### #####",
+    "##### ##### ##.## ##.## ##.## ##### #####",
+    "##### ##### ##### ##### ##### ##### #####",
+    "##### ##### ##### ##### ##### ##### #####",
+  ]
+  expected = """
+    The model is 5 wide, 5 deep and 7 high, with 172 cubes (0 visible) in 1 piece.
+
+    Side down  Chambers  Cups  Trapped  Holes  Cubes cut  Still trapped  Unvented
+    bottom            1     0        3      2         12              0         0  best
+    top               1     0        3      2         12              0         0
+    left              1     0        3      2         12              0         0
+    right             1     0        3      2         12              0         0
+    front             1     0        3      2         12              0         0
+    back              1     0        3      2         12              0         0
+
+    Printed with its bottom down, it traps 3 cells of resin:
+      A sealed chamber of 3 cells, lowest at layer 3, row 3, column 3.
+
+    Holes to drill, in this order:
+      1. Cut 2 cubes from layer 2, row 3, column 3, toward the bottom (downward), and 8 more to widen it.
+      2. Cut 2 cubes from layer 6, row 3, column 3, toward the top (vent).
+
+    Recounted, the drilled model traps no resin.
+
+    Slices, laid out as in the model's file:
+      # hidden cube   V visible cube   . air   ~ trapped resin   o hole   * vent
+
+    Layers 1 to 2
+      before   after
+      #####    #####
+      #####    ##o##
+      #####    #ooo#
+      #####    ##o##
+      #####    #####
+
+    Layers 3 to 5
+      before   after
+      #####    #####
+      #####    #####
+      ##~##    ##.##
+      #####    #####
+      #####    #####
+
+    Layers 6 to 7
+      before   after
+      #####    #####
+      #####    #####
+      #####    ##*##
+      #####    #####
+      #####    #####
+
+    """
+  expect_report("--wide --vents --down bottom", model, expected)
+}
+
+test "a hole with nothing beside it has the same line as a narrow one" with scenarios {
+  model = ["V## ### .#.", "### ### #.#", "### ### .#."]
+  expected = """
+    The model is 3 wide, 3 deep and 3 high, with 22 cubes (1 visible) in 1 piece.
+
+    Side down  Chambers  Cups  Trapped  Holes  Cubes cut  Still trapped
+    bottom            0     1        1      1          1              0
+    top               0     0        0      0          0              0  best
+    left              0     0        0      0          0              0
+    right             0     0        0      0          0              0
+    front             0     0        0      0          0              0
+    back              0     0        0      0          0              0
+
+    Printed with its bottom down, it traps 1 cell of resin:
+      A cup of 1 cell, lowest at layer 3, row 2, column 2.
+
+    Holes to drill, in this order:
+      1. Cut 1 cube from layer 3, row 1, column 2, toward the left (sideways).
+
+    Recounted, the drilled model traps no resin.
+
+    Slices, laid out as in the model's file:
+      # hidden cube   V visible cube   . air   ~ trapped resin   o hole
+
+    Layer 3
+      before   after
+      .#.      .o.
+      #~#      #.#
+      .#.      .#.
+
+    """
+  expect_report("--wide --down bottom", model, expected)
+}

@@ -78,13 +78,14 @@ pub fn Outcome.new(
   down: Side,
   max_length: Int?,
   with_vents: Bool = false,
+  is_wide: Bool = false,
 ) -> Outcome {
   claim result.down == down and result.before.model == model and result.with_vents == with_vents
-  claim result.holes == planner.plan(model, down, max_length, with_vents)
+  claim result.holes == planner.plan(model, down, max_length, with_vents, is_wide)
   claim planner.are_allowed(model, down, max_length, result.holes)
   claim planner.has_no_hole_left(result.after.model, down, max_length)
 
-  planned = planner.plan(model, down, max_length, with_vents)
+  planned = planner.plan(model, down, max_length, with_vents, is_wide)
 
   // The drilled model is surveyed afresh, so no figure comes from the planner's own bookkeeping.
   after = Survey(holes.drill(model, planned), down)
@@ -140,7 +141,12 @@ proof fn more_holes_leave_no_more(fewer: Outcome, more: Outcome) {
 pub fn Outcome.cubes_cut(self) -> Int { @holes.sum(hole => hole.length + hole.widening.size) }
 
 // Returns an outcome for each side, in the order of `Side.all`.
-pub fn compare(model: Model, max_length: Int?, with_vents: Bool = false) -> List<Outcome> {
+pub fn compare(
+  model: Model,
+  max_length: Int?,
+  with_vents: Bool = false,
+  is_wide: Bool = false,
+) -> List<Outcome> {
   claim result.size == Side.all.size
   claim every index, outcome in result {
     outcome.down == Side.all[index]
@@ -154,10 +160,10 @@ pub fn compare(model: Model, max_length: Int?, with_vents: Bool = false) -> List
   }
 
   claim every outcome in result {
-    outcome.holes == planner.plan(model, outcome.down, max_length, with_vents)
+    outcome.holes == planner.plan(model, outcome.down, max_length, with_vents, is_wide)
   }
 
-  Side.all.map(down => Outcome(model, down, max_length, with_vents))
+  Side.all.map(down => Outcome(model, down, max_length, with_vents, is_wide))
 }
 
 pub fn best(outcomes: [Outcome]) -> read Outcome {

@@ -9,8 +9,14 @@ import ./pockets { Pocket }
 import ./slices
 
 // Compares the six orientations, and then gives the plan for `down`, or else for the best of them.
-pub fn write(model: Model, down: Side?, max_length: Int?, with_vents: Bool = false) -> Text {
-  all = outcomes.compare(model, max_length, with_vents)
+pub fn write(
+  model: Model,
+  down: Side?,
+  max_length: Int?,
+  with_vents: Bool = false,
+  is_wide: Bool = false,
+) -> Text {
+  all = outcomes.compare(model, max_length, with_vents, is_wide)
   best = outcomes.best(all)
   chosen = all[Int(down else best.down)]
   var sections: List<Text> = [
@@ -81,7 +87,10 @@ fn list_holes(outcome: Outcome) -> Text {
 fn describe_hole(hole: Hole, down: Side) -> Text {
   kind = if hole.is_vent { "vent" } else if hole.toward == down { "downward" } else { "sideways" }
   first_cube = place(hole.first)
-  "Cut {hole.length.with_noun("cube")} from {first_cube}, toward the {hole.toward.name} ({kind})."
+  cut =
+    "Cut {hole.length.with_noun("cube")} from {first_cube}, toward the {hole.toward.name} ({kind})"
+  if hole.widening.is_empty() { return "{cut}." }
+  "{cut}, and {hole.widening.size.with_commas()} more to widen it."
 }
 
 fn describe_remains(outcome: Outcome, max_length: Int?) -> Text {
