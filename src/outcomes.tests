@@ -69,8 +69,8 @@ test "with vents, a side that leaves no chamber unvented beats one that needs fe
 }
 
 // This doesn't say what a vent is. It makes the cuts, and sees what has become of the model.
-fn check_vents_do_no_harm(model: Model, down: Side, max_length: Int?) {
-  outcome = Outcome(model, down, max_length, with_vents: true)
+fn check_vents_do_no_harm(model: Model, down: Side, max_length: Int?, is_wide: Bool = false) {
+  outcome = Outcome(model, down, max_length, with_vents: true, is_wide: is_wide)
   shape = plain.shape_of(model)
   var drilled = shape, plugged = shape
   for hole in outcome.holes {
@@ -80,11 +80,13 @@ fn check_vents_do_no_harm(model: Model, down: Side, max_length: Int?) {
   }
 
   wet = drilled.trapped(down)
+  expect not wet.has_any(shape.cubes)
+  expect outcome.cubes_cut() == shape.cubes.size - drilled.cubes.size
   for chamber in plugged.chambers() {
     expect wet.has_all(chamber) != outcome.unvented.any(listed => chamber.has(listed.lowest))
   }
 
-  without_vents = Outcome(model, down, max_length)
+  without_vents = Outcome(model, down, max_length, is_wide: is_wide)
   expect plain.shape_of(without_vents.after.model).trapped(down).has_all(wet)
   expect outcome.after.volume() == wet.size and without_vents.unvented.is_empty()
 }
@@ -95,4 +97,19 @@ test "vents harm no model, leave no more resin, and open each chamber that isn't
   max_length: ShortLimit?,
 ) {
   check_vents_do_no_harm(random_hollow_model(seed), down, max_length)
+}
+
+test "nor do wide holes harm a model, hold resin, or count as vents" (
+  seed: u64,
+  down: Side,
+  max_length: ShortLimit?,
+) {
+  check_vents_do_no_harm(random_hollow_model(seed), down, max_length, is_wide: true)
+  check_vents_do_no_harm(random_model(seed), down, max_length, is_wide: true)
+}
+
+test "a chamber that drains only by the cubes that widen a hole needs a vent too" {
+  model = draw(["VVVV VVVV VVVV VVVV VVVV", "VVVV V.## VV#V VV.V VVVV", "VVVV VVVV VVVV VVVV VVVV"])
+  outcome = Outcome(model, :bottom, none, with_vents: true, is_wide: true)
+  expect (outcome.holes.size, outcome.after.volume(), outcome.unvented.size) == (1, 0, 2)
 }

@@ -198,3 +198,29 @@ test "the table is the same for any side down, and marks the side whose plan is 
   expect marked == [outcomes.best(outcomes.compare(model, none)).down]
   expect report == write(model, marked[0], none)
 }
+
+test "each wide hole's line gives its row, and the number of cubes that can be cut beside it" (
+  seed: u64,
+  down: Side,
+  max_length: ShortLimit?,
+) {
+  model = random_hollow_model(seed)
+  report = write(model, down, max_length, is_wide: true)
+  before = plain.shape_of(model)
+  var shape = before
+  hole_lines = report.lines().filter(line => line.contains(". Cut "))
+  for line in hole_lines {
+    (start, ending) = line.cut(')')
+    row = cubes_to_cut(start)
+    further = shape.widening(row, direction(line), down)
+    expect ending == if further.is_empty() { "." } else { ", and {further.size} more to widen it." }
+    shape = shape.without(row + further)
+  }
+
+  if not before.trapped(down).is_empty() { check_resin(report, "Recounted", shape, down) }
+
+  figures =
+    report.lines().first_where(line => line.starts_with(down.name)) else panic("a side has a row")
+  expect numbers(figures)[3..]
+    == [hole_lines.size, before.cubes.size - shape.cubes.size, shape.trapped(down).size]
+}

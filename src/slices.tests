@@ -84,7 +84,7 @@ fn plain_rows(shape: Shape, cut: [Point], down: Side, bounds: Bounds, layer: Int
 
 test "each cell of a slice is drawn in its place in the file" (seed: u64, down: Side) {
   model = samples.random_model(seed)
-  outcome = Outcome(model, down, none)
+  outcome = Outcome(model, down, none, is_wide: each(false, true))
   var drawn = List.filled(model.bounds().layers, List<(Text, Text)>()), first = 0, last = 0
   for line in draw(outcome).lines()[2..] {
     match line.words().list() {
