@@ -16,6 +16,7 @@ pub data Hole {
 // Returns all the cubes that the hole removes.
 pub fn Hole.cubes(self) -> List<Point> {
   claim every point: Point { result.has(point) == @removes(point) }
+  claim if @cuts_each_cube_once() { result.all_distinct(cube => cube) }
 
   @row() + @widening
 }
@@ -61,17 +62,13 @@ pub fn drill(model: Model, holes: [Hole]) -> Model {
 
 // Removes a hole's cubes.
 pub fn cut(edit model: Model, hole: Hole) {
-  proved require is_hidden(model, hole)
+  proved require is_hidden(model, hole), hole.cuts_each_cube_once()
   claim is_drilled(model, old model, [hole])
 
-  for index, cube in hole.cubes() {
+  cubes = hole.cubes()
+  for index, cube in cubes {
     invariant every point: Point {
-      model.at(point)
-        == if 0 <= steps_to(hole.first, hole.toward, point) < index {
-          :empty
-        } else {
-          (old model).at(point)
-        }
+      model.at(point) == if cubes[..index].has(point) { :empty } else { (old model).at(point) }
     }
 
     // So the check below never stops the program.
@@ -105,6 +102,13 @@ pub spec fn Hole.removes(self, point: Point) -> Bool {
   @passes_through(point) or @widening.has(point)
 }
 
+pub spec fn Hole.cuts_each_cube_once(self) -> Bool {
+  @widening.all_distinct(cube => cube) and every cube in @widening { not @passes_through(cube) }
+}
+
+// The hole as it was chosen, before any widening.
+pub spec fn Hole.narrow(self) -> Hole { Hole { ..self, widening: [] } }
+
 pub spec fn Hole.ends_at(self, point: Point) -> Bool {
   steps_to(@first, @toward, point) == @length - 1
 }
@@ -126,7 +130,7 @@ pub spec fn is_hidden(model: Model, hole: Hole) -> Bool {
 // Each hole cuts only hidden cubes that no earlier hole has removed.
 pub spec fn can_be_cut(model: Model, holes: [Hole]) -> Bool {
   every index, hole in holes {
-    every point: Point {
+    hole.cuts_each_cube_once() and every point: Point {
       if hole.removes(point) {
         model.at(point) is :hidden and not is_cut(holes[..index], point)
       }

@@ -49,7 +49,7 @@ pub type Outcome {
   // No hole splits the model, or removes a piece of it whole.
   claim holes.keep_it_whole(@before.model, @holes)
   claim @with_vents or (planner.has_no_vent(@holes) and @unvented.is_empty())
-  // No resin stays in a hole or a vent.
+  // No resin stays in a hole, however wide, or in a vent.
   claim planner.all_run_dry(@after.model, @down, @holes)
   // Each cell that the holes drain is open to the air with the drain holes plugged, unless its
   // chamber is listed as unvented.
@@ -83,6 +83,7 @@ pub fn Outcome.new(
   claim result.down == down and result.before.model == model and result.with_vents == with_vents
   claim result.holes == planner.plan(model, down, max_length, with_vents, is_wide)
   claim planner.are_allowed(model, down, max_length, result.holes)
+  claim planner.have_their_widths(model, down, is_wide, result.holes)
   claim planner.has_no_hole_left(result.after.model, down, max_length)
 
   planned = planner.plan(model, down, max_length, with_vents, is_wide)
@@ -108,15 +109,15 @@ pub fn Outcome.new(
 }
 
 // With any side down, asking for vents never leaves more resin inside.
-pub proof fn vents_leave_no_more_resin(model: Model, down: Side, max_length: Int?) {
-  claim if Outcome(model, down, max_length, true) returns vented {
-    if Outcome(model, down, max_length, false) returns plain {
+pub proof fn vents_leave_no_more_resin(model: Model, down: Side, max_length: Int?, is_wide: Bool) {
+  claim if Outcome(model, down, max_length, true, is_wide) returns vented {
+    if Outcome(model, down, max_length, false, is_wide) returns plain {
       vented.after.trapped.points().size() <= plain.after.trapped.points().size()
     }
   }
 
-  if Outcome(model, down, max_length, true) returns vented {
-    if Outcome(model, down, max_length, false) returns plain {
+  if Outcome(model, down, max_length, true, is_wide) returns vented {
+    if Outcome(model, down, max_length, false, is_wide) returns plain {
       more_holes_leave_no_more(plain, vented)
     }
   }
@@ -156,6 +157,7 @@ pub fn compare(
 
   claim every outcome in result {
     planner.are_allowed(model, outcome.down, max_length, outcome.holes)
+      and planner.have_their_widths(model, outcome.down, is_wide, outcome.holes)
       and planner.has_no_hole_left(outcome.after.model, outcome.down, max_length)
   }
 

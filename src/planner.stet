@@ -38,6 +38,7 @@ type Planner {
   claim holes.keep_it_whole(@original, @chosen)
   claim holes.is_drilled(@model, @original, @chosen)
   claim are_allowed(@original, @down, @max_length, @chosen)
+  claim have_their_widths(@original, @down, @is_wide, @chosen)
   claim all_run_dry(@model, @down, @chosen)
   claim drainage.holds_the_trapped_cells(@trapped, @model, @down)
 
@@ -67,7 +68,10 @@ pub fn plan(
     if holes.is_drilled(drilled, model, result) { has_no_hole_left(drilled, down, max_length) }
   }
 
-  // No liquid stays in a hole.
+  // If asked for, each drain hole is widened as far as it safely can be. No other hole is.
+  claim have_their_widths(model, down, is_wide, result)
+
+  // No liquid stays in a hole, even where it's widened.
   claim every drilled: Model {
     if holes.is_drilled(drilled, model, result) { all_run_dry(drilled, down, result) }
   }
@@ -89,6 +93,7 @@ fn drained_without_vents(model: Model, down: Side, max_length: Int?, is_wide: Bo
   claim identical(result.original, model)
     and result.down == down
     and result.max_length == max_length
+    and result.is_wide == is_wide
   claim has_no_hole_left(result.model, down, max_length) and has_no_vent(result.chosen)
 
   proof whole_at_first(model)
@@ -143,6 +148,7 @@ fn Planner.would_run_dry(self, vent: Hole) -> Bool {
   claim result == is_dry_vent(@model, @down, @max_length, vent)
 
   vent.is_vent
+    and vent.widening.is_empty()
     and vent.length >= 1
     and vent.length <= (@max_length else vent.length)
     and ((vent.toward != @down and @way_out(vent.first) is not none)
@@ -367,7 +373,7 @@ fn Planner.drains(self, cell: Point) -> Bool {
 }
 
 fn is_safe(model: Model, hole: Hole) -> Bool {
-  proved require hole.length >= 1, holes.is_hidden(model, hole)
+  proved require hole.length >= 1, hole.widening.is_empty(), holes.is_hidden(model, hole)
   claim result == holes.is_whole_with(model, [hole])
 
   cut = hole.row()
@@ -377,6 +383,7 @@ fn is_safe(model: Model, hole: Hole) -> Bool {
 
 // Returns whether the hole is short enough, cuts only hidden cubes, and would drain something.
 fn Planner.would_drain(self, hole: Hole) -> Bool {
+  proved require hole.widening.is_empty()
   claim result == is_drain(@model, @down, @max_length, hole)
 
   hole.length >= 1
@@ -390,22 +397,14 @@ fn Planner.would_drain(self, hole: Hole) -> Bool {
 fn Planner.choose(edit self, narrow: Hole) {
   proved require may_come_next(@model, @down, @max_length, narrow)
   claim @chosen.size == old @chosen.size + 1 and starts_with(@chosen, old @chosen)
-  claim @chosen[@chosen.size - 1].is_vent == narrow.is_vent
+  claim @chosen[@chosen.size - 1].narrow() == narrow
 
-  var hole = narrow
-  holes.cut(edit @model, narrow)
-  if @is_wide and not hole.is_vent { hole.widening = widening.widen(edit @model, @down, narrow) }
-
+  hole = cut_out(edit @model, @down, narrow, @is_wide)
   proof whole_after_one_more(@original, @chosen, old @model, hole)
   proof one_more_is_allowed(@original, @down, @max_length, @chosen, old @model, hole)
+  proof one_more_has_its_width(@original, @down, @is_wide, @chosen, old @model, hole)
   @chosen.push(hole)
   cubes = hole.cubes()
-  proof if flows_onward(old @model, @down, hole) {
-    hole_runs_dry(old @model, @model, @down, hole, cubes, 0)
-  } else {
-    vent_runs_back(old @model, @model, @down, hole, cubes, cubes.size)
-  }
-
   proof drainage.still_drains(old @model, @model, cubes, @down)
   drained =
     drainage.drain_through(edit @trapped, cubes, @down, proof_only(old @model), proof_only(@model))
@@ -419,6 +418,38 @@ fn Planner.choose(edit self, narrow: Hole) {
       if @model.at(cube) is :hidden { @reconsider(cube) }
     }
   }
+}
+
+// Cuts the hole, widens it if it should be, and returns it as it was cut.
+fn cut_out(edit model: Model, down: Side, narrow: Hole, is_wide: Bool) -> Hole {
+  proved require narrow.widening.is_empty(), narrow.length >= 1, holes.is_hidden(model, narrow)
+  proved require holes.is_whole_with(model, [narrow])
+  proved require flows_onward(model, down, narrow) or flows_back(model, down, narrow)
+  claim result.narrow() == narrow and has_its_width(old model, down, is_wide, result)
+  claim holes.is_hidden(old model, result) and result.cuts_each_cube_once()
+  claim holes.is_drilled(model, old model, [result]) and holes.is_whole_with(old model, [result])
+  claim all_run_dry(model, down, [result])
+
+  holes.cut(edit model, narrow)
+  spec row = narrow.row()
+  proof if flows_onward(old model, down, narrow) {
+    hole_runs_dry(old model, model, down, narrow, row, 0)
+  } else {
+    vent_runs_back(old model, model, down, narrow, row, row.size)
+  }
+
+  prove every cube: Point {
+    if narrow.passes_through(cube) { drainage.can_drain(model, down, cube) }
+  }
+
+  if not is_wide or narrow.is_vent { return narrow }
+
+  spec before = model
+  wide = Hole { ..narrow, widening: widening.widen(edit model, down, narrow) }
+  proof widening.is_one_cut(old model, before, model, wide)
+  proof widening.runs_dry(before, model, down, wide)
+  proof widened_in_any_copy(old model, model, down, wide)
+  wide
 }
 
 fn Planner.reconsider(edit self, cube: Point) {
@@ -448,10 +479,11 @@ pub spec fn is_allowed(model: Model, down: Side, max_length: Int?, hole: Hole) -
   is_drain(model, down, max_length, hole) and holes.is_whole_with(model, [hole])
 }
 
-// The hole is a row of hidden cubes that's short enough, and doesn't rise. Trapped liquid can move
-// into its first cube, and from its last to a place that drains.
+// The hole is just a row of hidden cubes that's short enough, and doesn't rise. Trapped liquid can
+// move into its first cube, and from its last to a place that drains.
 pub spec fn is_drain(model: Model, down: Side, max_length: Int?, hole: Hole) -> Bool {
   1 <= hole.length <= (max_length else hole.length)
+    and hole.widening.is_empty()
     and holes.is_hidden(model, hole)
     and is_fed(model, down, hole.first)
     and flows_onward(model, down, hole)
@@ -467,6 +499,7 @@ pub spec fn flows_onward(model: Model, down: Side, hole: Hole) -> Bool {
 // Where it starts and ends, and what it touches, are left to the VentFinder.
 pub spec fn is_dry_vent(model: Model, down: Side, max_length: Int?, vent: Hole) -> Bool {
   vent.is_vent
+    and vent.widening.is_empty()
     and 1 <= vent.length <= (max_length else vent.length)
     and holes.is_hidden(model, vent)
     and (flows_onward(model, down, vent) or flows_back(model, down, vent))
@@ -498,14 +531,32 @@ pub spec fn leads_out(model: Model, down: Side, cube: Point) -> Bool {
   }
 }
 
-// Each hole is allowed in the model as the earlier ones have left it.
+// Before it's widened, each hole is allowed in the model as the earlier ones have left it.
 pub spec fn are_allowed(model: Model, down: Side, max_length: Int?, planned: [Hole]) -> Bool {
   every index, hole in planned {
     every drilled: Model {
       if holes.is_drilled(drilled, model, planned[..index]) {
-        may_come_next(drilled, down, max_length, hole)
+        may_come_next(drilled, down, max_length, hole.narrow())
       }
     }
+  }
+}
+
+pub spec fn have_their_widths(model: Model, down: Side, is_wide: Bool, planned: [Hole]) -> Bool {
+  every index, hole in planned {
+    every drilled: Model {
+      if holes.is_drilled(drilled, model, planned[..index]) {
+        has_its_width(drilled, down, is_wide, hole)
+      }
+    }
+  }
+}
+
+pub spec fn has_its_width(model: Model, down: Side, is_wide: Bool, hole: Hole) -> Bool {
+  if is_wide and not hole.is_vent {
+    widening.is_widened(model, down, hole)
+  } else {
+    hole.widening.is_empty()
   }
 }
 

@@ -11,7 +11,7 @@ proof fn same_cut(model: Model, hole: Hole, cut: [Point]) {
   spec cubes = model.cubes.points()
   spec left = holes.cubes_left(model, [hole])
 
-  require every point: Point { cut.has(point) == hole.passes_through(point) }
+  require every point: Point { cut.has(point) == hole.removes(point) }
 
   claim joints.stays_whole(cubes, left) == joints.stays_whole(cubes, joints.without(cubes, cut))
 
@@ -44,11 +44,49 @@ proof fn one_more_is_allowed(
 ) {
   require are_allowed(original, down, max_length, chosen),
     holes.is_drilled(drilled, original, chosen)
-  require may_come_next(drilled, down, max_length, hole)
+  require may_come_next(drilled, down, max_length, hole.narrow())
   claim are_allowed(original, down, max_length, chosen + [hole])
 
   prove every other: Model {
-    if holes.is_drilled(other, original, chosen) { may_come_next(other, down, max_length, hole) }
+    if holes.is_drilled(other, original, chosen) {
+      may_come_next(other, down, max_length, hole.narrow())
+    }
+  } by {
+    model.same_cells(other, drilled)
+  }
+}
+
+proof fn one_more_has_its_width(
+  original: Model,
+  down: Side,
+  is_wide: Bool,
+  chosen: [Hole],
+  drilled: Model,
+  hole: Hole,
+) {
+  require have_their_widths(original, down, is_wide, chosen),
+    holes.is_drilled(drilled, original, chosen)
+  require has_its_width(drilled, down, is_wide, hole)
+  claim have_their_widths(original, down, is_wide, chosen + [hole])
+
+  prove every other: Model {
+    if holes.is_drilled(other, original, chosen) { has_its_width(other, down, is_wide, hole) }
+  } by {
+    model.same_cells(other, drilled)
+  }
+}
+
+proof fn widened_in_any_copy(before: Model, drilled: Model, down: Side, hole: Hole) {
+  require holes.is_drilled(drilled, before, [hole])
+  require every cube in hole.widening { widening.is_alongside(hole, down, cube) }
+  require every cube: Point {
+    if widening.is_alongside(hole, down, cube) { widening.has_to_stay(drilled, cube) }
+  }
+
+  claim widening.is_widened(before, down, hole)
+
+  prove every other: Model {
+    if holes.is_drilled(other, before, [hole]) { identical(other, drilled) }
   } by {
     model.same_cells(other, drilled)
   }
@@ -185,14 +223,14 @@ spec fn grows_into(start: Hole, hole: Hole, down: Side) -> Bool {
 }
 
 proof fn same_cubes_are_refused(model: Model, down: Side, max_length: Int?, hole: Hole) {
-  require not is_allowed(model, down, max_length, hole)
+  require hole.widening.is_empty(), not is_allowed(model, down, max_length, hole)
   claim every other: Hole {
     if other.length == hole.length and grows_into(hole, other, down) {
       not is_allowed(model, down, max_length, other)
     }
   } by {
     spec cubes = model.cubes.points()
-    if holes.is_whole_with(model, [other]) {
+    if other.widening.is_empty() and holes.is_whole_with(model, [other]) {
       joints.whole_if_equal(
         cubes,
         holes.cubes_left(model, [other]),
@@ -265,6 +303,8 @@ proof fn is_refused(model: Model, down: Side, max_length: Int?, hole: Hole) {
 
 spec fn is_end_of(rest: Hole, hole: Hole) -> Bool {
   rest.toward == hole.toward
+    and rest.widening.is_empty()
+    and hole.widening.is_empty()
     and 1 <= rest.length < hole.length
     and holes.steps_to(hole.first, hole.toward, rest.first) == hole.length - rest.length
 }
