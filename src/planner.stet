@@ -438,6 +438,7 @@ fn cut_out(edit model: Model, down: Side, narrow: Hole, is_wide: Bool) -> Hole {
     vent_runs_back(old model, model, down, narrow, row, row.size)
   }
 
+  // The row drains before it's widened, and the further cubes drain into it.
   prove every cube: Point {
     if narrow.passes_through(cube) { drainage.can_drain(model, down, cube) }
   }

@@ -18,21 +18,13 @@ pub fn widen(edit model: Model, down: Side, hole: Hole) -> List<Point> {
   }
 
   var beside = cells_beside(hole, down), cut = List<Point>()
-  proof joints.whole_if_equal(
-    model.cubes.points(),
-    model.cubes.points(),
-    model.cubes.points(),
-    model.cubes.points(),
-  )
+  prove stays_whole(model.cubes.points(), model.cubes.points())
   loop {
     invariant has_lost(model, old model, cut)
-    invariant every cube in cut { is_alongside(hole, down, cube) }
     invariant every cube: Point { beside.has(cube) == is_alongside(hole, down, cube) }
 
     count = cut.size
     for done, cube in beside {
-      invariant has_lost(model, old model, cut) and cut.size >= count
-      invariant every other in cut { is_alongside(hole, down, other) }
       invariant if cut.size == count {
         every kept in beside[..done] { has_to_stay(model, kept) }
       }
