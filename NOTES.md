@@ -5,6 +5,9 @@
   makes no exception, but rules 3 and 4 forbid both. Here the hole is still made, and is widened by
   all but the cubes that those rules keep, so it may stay narrow in places. Its line gives only the
   number that are cut. The alternatives are to leave such a hole narrow, or to choose another.
+- **May `--wide` leave more resin than narrow holes would?** Here it may, as each hole is widened at
+  once, and that can leave a later hole no safe way through. The alternative is to widen the holes
+  only after they've all been chosen.
 
 ## Rules that must always hold
 1. A cell is called trapped exactly when its liquid can't leave by moving sideways or downward.

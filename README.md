@@ -12,6 +12,7 @@ Build it with `stet build`, which writes tmp/main, and run it:
   top, left, right, front and back.
 - `--max-length CUBES` allows no longer hole or vent.
 - `--vents` also plans [vents](#vents), which let air into the chambers that drain.
+- `--wide` [widens](#wide-holes) each drain hole, for thick resin.
 - `-` in place of the file reads standard input.
 
 It exits with 0 after a report, even if resin is left. It exits with 1 for a mistake in the model,
@@ -102,11 +103,13 @@ The report on [examples/stopper.txt](examples/stopper.txt) then has these parts:
       VV#VV    VV*VV
       VVVVV    VVVVV
 
-A vent is a straight row of hidden cubes, in any direction, from the chamber to open air, which may
-be in a chamber that's already vented. It touches no earlier hole or vent, and holds no resin
-itself. One that needn't go through another chamber is preferred, then the highest, the shortest,
-and the farthest from the chamber's lowest cell. A vent may make further drain holes possible, and
-those are listed after it. [NOTES.md](NOTES.md) has the exact rules.
+A vent is a straight row of hidden cubes, in any direction, from the chamber to open air. It may end
+in a cup, or in a chamber that's already vented, even one that still holds resin. It touches no
+earlier hole or vent, and holds no resin itself. One that needn't go through another chamber is
+preferred, then the highest, the shortest, and the farthest from the chamber's lowest cell. If it
+touches several chambers, it's measured from the one whose lowest cell is farthest. A vent may make
+further drain holes possible, and those are listed after it. [NOTES.md](NOTES.md) has the exact
+rules.
 
 Slices draw a vent as `*`, and "Holes" and "Cubes cut" include the vents. "Unvented" counts the
 chambers that drain but can't be given one. The best orientation leaves the least resin, then the
@@ -116,20 +119,65 @@ says this, and the exit code is still 0:
     No vent can be made for:
       A sealed chamber of 22 cells, lowest at layer 3, row 2, column 3.
 
+## Wide holes
+Thick resin crawls through a hole that's one cube wide. With `--wide`, each drain hole also takes
+the cubes that share a face with its long sides, but not those underneath a sideways hole. So in
+solid material a downward hole loses four more cubes for each of its own, and a sideways hole three.
+
+    tmp/main examples/button.txt --wide --down bottom
+
+The report on [examples/button.txt](examples/button.txt) then has these parts:
+
+    Side down  Chambers  Cups  Trapped  Holes  Cubes cut  Still trapped
+    bottom            1     0        1      1          9              0
+
+    Holes to drill, in this order:
+      1. Cut 2 cubes from layer 2, row 3, column 3, toward the bottom (downward), and 7 more to widen it.
+
+    Layer 1
+      before   after
+      VVVVV    VVVVV
+      V###V    V#o#V
+      V##VV    VooVV
+      V###V    V#o#V
+      VVVVV    VVVVV
+
+    Layer 2
+      before   after
+      VVVVV    VVVVV
+      V###V    V#o#V
+      V###V    VoooV
+      V###V    V#o#V
+      VVVVV    VVVVV
+
+That's 7 more and not 8, because widening never cuts a visible cube. Nor does it cut one that holds
+a piece together, or is the last of it. So a hole may stay narrow in places: go by the slices, which
+draw the further cubes as `o`. "Cubes cut" includes them, also in choosing the best side, and
+"Holes" counts the hole once. `--max-length` limits only its length, and vents aren't widened.
+
+Each hole is widened before the next hole or vent is chosen, so the plan may differ from the one
+without `--wide`. It may need fewer holes, or now and then leave more resin, where the cubes that
+are left have to hold the model together.
+
 ## What's proved and what's tested
-Proved, for every model, orientation and limit on length, with vents or without:
+Proved, for every model, orientation and limit on length, with or without `--vents` and `--wide`:
 - A cell is counted as trapped exactly when it's empty and has no way out by moves sideways or
   downward, between empty cells that share a face. So liquid never passes an edge or a corner.
 - The resin that's left is found by that same rule, on the model with exactly the planned holes and
   vents. The volumes before and after drilling count each trapped cell once.
-- The planner only proposes holes and vents through hidden cubes, and the drilled model has every
-  visible one.
-- After each hole or vent, in the listed order, no piece of the model is split or gone.
-- When its turn comes, each drain hole is a straight row, sideways or downward, that's no longer
-  than the limit. Trapped resin can flow into its first cube, and from its last to a place that
-  drains.
+- The planner only proposes holes, widening and vents through hidden cubes, and cuts none twice. The
+  drilled model has every visible one.
+- After each hole with its widening, and each vent, in the listed order, no piece of the model is
+  split or gone.
+- When its turn comes, and before it's widened, each drain hole is a straight row, sideways or
+  downward, that's no longer than the limit. Trapped resin can flow into its first cube, and from
+  its last to a place that drains.
+- With `--wide`, a drain hole's further cubes are all along its sides, and none is underneath it.
+  Any other cube there is visible, or cutting it next would split a piece or remove the last of it.
+  No vent is widened, and without `--wide` no hole is.
 - Each vent is a straight row that's no longer than the limit, and resin can run out of it as soon
-  as it's cut. No resin stays in a hole or a vent. Without `--vents`, the plan has no vent.
+  as it's cut. No resin stays in a hole, widened or not, or in a vent. Without `--vents`, the plan
+  has no vent.
 - Resin is only left where the drilled model has no further drain hole that would meet those rules.
 - With `--vents`, a chamber is listed as unvented exactly when some of its resin drains from a cell
   that wouldn't be open to the outside with every drain hole plugged.
@@ -150,6 +198,8 @@ Only tested, with examples and against a slow, plain version on random models, w
 - The order of the drain holes: each is the lowest that's allowed, then the shortest, and then one
   that points down. No shorter part of a hole would safely drain as much. They're chosen one at a
   time, so another plan may need fewer, or now and then leave less resin.
+- Which way a hole of one cube points. That all the hidden cubes along a hole's sides go, if they
+  safely can, and otherwise which of them stay.
 - Choosing the vents: where each starts and ends, what it touches, their order, their turns with the
   drain holes, and that a chamber is only left unvented where no vent is allowed.
 - Telling chambers from cups, each one's volume and lowest cell, and that none is listed twice.
@@ -169,3 +219,7 @@ With `--vents`, hollow boxes, foams, brushes and random models take up to about 
 The exception is a long chain of beads that drain easily, but whose best vents would each break it.
 That's quick without vents, while with them 400 beads take about a second, and twice as many take
 four times as long.
+
+With `--wide`, those boxes, foams, brushes and random models take up to about twice as long. The
+exception is again a chain of beads, where widening each hole would break it: 400 beads take about
+half a second, and twice as many take four times as long.

@@ -946,3 +946,14 @@ test "a hole with nothing beside it has the same line as a narrow one" with scen
     """
   expect_report("--wide --down bottom", model, expected)
 }
+
+const button: [u8] = embed "../examples/button.txt"
+
+test "the example button's hole is widened, but not through its visible mark" with scenarios {
+  with_tool(() => {
+    report = run_command("- --wide --down bottom", input: button).stdout
+    expect report.contains("bottom            1     0        1      1          9              0\n")
+    expect report.contains("toward the bottom (downward), and 7 more to widen it.\n")
+    expect report.contains("  V##VV    VooVV\n") and report.contains("  V###V    VoooV\n")
+  })
+}
