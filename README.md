@@ -165,23 +165,24 @@ Proved, for every model, orientation and limit on length, with or without `--ven
   downward, between empty cells that share a face. So liquid never passes an edge or a corner.
 - The resin that's left is found by that same rule, on the model with exactly the planned holes and
   vents. The volumes before and after drilling count each trapped cell once.
-- The planner only proposes holes, widening and vents through hidden cubes, and cuts none twice. The
-  drilled model has every visible one.
+- No visible cube is cut, and no cube is cut twice.
 - After each hole with its widening, and each vent, in the listed order, no piece of the model is
-  split or gone.
-- When its turn comes, and before it's widened, each drain hole is a straight row, sideways or
-  downward, that's no longer than the limit. Trapped resin can flow into its first cube, and from
-  its last to a place that drains.
-- With `--wide`, a drain hole's further cubes are all along its sides, and none is underneath it.
-  Any other cube there is visible, or cutting it next would split a piece or remove the last of it.
-  No vent is widened, and without `--wide` no hole is.
+  split or gone. One shared face is enough to hold a piece together, so this says nothing of its
+  strength.
+- Each drain hole, before any widening, is a straight row, sideways or downward, that's no longer
+  than the limit. With the earlier holes made, it leads from trapped resin to a place that drains.
+  It may be in an inner wall that no drill can reach.
+- Resin is only left where no one further drain hole could safely let it out. A channel with a bend,
+  or a different plan, might still do so.
+- With `--wide`, a drain hole's further cubes are all along its sides, and none is underneath it. A
+  cube along its sides stays only if it's visible, or if cutting it too would split a piece or
+  remove the last of it. No vent is widened, and without `--wide` no hole is.
+- No resin stays in a hole, widened or not, or in a vent.
 - Each vent is a straight row that's no longer than the limit, and resin can run out of it as soon
-  as it's cut. No resin stays in a hole, widened or not, or in a vent. Without `--vents`, the plan
-  has no vent.
-- Resin is only left where the drilled model has no further drain hole that would meet those rules.
+  as it's cut. Without `--vents`, the plan has no vent.
 - With `--vents`, a chamber is listed as unvented exactly when some of its resin drains from a cell
   that wouldn't be open to the outside with every drain hole plugged.
-- With any side down, asking for vents never leaves more resin inside.
+- With any side down, asking for vents never leaves more resin inside. Asking for wide holes can.
 - Of the six plans, the best leaves the least resin. Ties go to the fewest unvented chambers, the
   fewest holes, the fewest cubes cut, the least resin before drilling, and then the earlier row of
   the table.
@@ -190,16 +191,17 @@ The proofs begin with the model as it was read, and end with the plans before th
 words. They cover the runs that finish: that the program always ends, and never crashes, is only
 tested.
 
-Also checked on every run, before anything is printed: drilling cuts only hidden cubes, and the
-finished model has no piece that's split or gone. That count of the pieces is only tested.
+As a second guard, every run checks before it prints that only hidden cubes are cut, and that no
+piece is split or gone. That check's way of counting the pieces is only tested.
 
 Only tested, with examples and against a slow, plain version on random models, with any side down:
 - Reading the file: which drawings are refused, and where each cube and its visible mark land.
-- The order of the drain holes: each is the lowest that's allowed, then the shortest, and then one
-  that points down. No shorter part of a hole would safely drain as much. They're chosen one at a
-  time, so another plan may need fewer, or now and then leave less resin.
-- Which way a hole of one cube points. That all the hidden cubes along a hole's sides go, if they
-  safely can, and otherwise which of them stay.
+- The order of the drain holes: the one that drains the lowest resin comes first, then the shortest,
+  and then one that points down. No shorter part of a hole would safely drain as much. They're
+  chosen one at a time, so another plan may need fewer.
+- Which way a hole of one cube points, which decides the sides on which it's widened.
+- That widening takes all the hidden cubes along a hole's sides if they can safely go together, and
+  otherwise which of them stay.
 - Choosing the vents: where each starts and ends, what it touches, their order, their turns with the
   drain holes, and that a chamber is only left unvented where no vent is allowed.
 - Telling chambers from cups, each one's volume and lowest cell, and that none is listed twice.
