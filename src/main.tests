@@ -130,6 +130,27 @@ test "the example knob is drained through its foot, and drawn in slices" with sc
   })
 }
 
+test "layers with only comments between them are refused, and not read as one" with scenarios {
+  bead = "VVV\nV#V\nVVV\n; next layer\n; the hollow\nVVV\nV.V\nVVV\n; next layer\nVVV\nVVV\nVVV\n"
+  reason = "a comment between rows needs a blank line beside it, or belongs at the end of a row"
+  with_tool(() => {
+    expect run_command("-", input: bead)
+      == CommandResult { exit_code: 1, stderr: "drain: line 4: {reason}\n" }
+    expect run_command("-", input: knob.replace("\n\n", "\n; next layer\n"))
+      == CommandResult { exit_code: 1, stderr: "drain: line 9: {reason}\n" }
+  })
+}
+
+test "a comment may come first or last, end a row, or have a blank line beside it" with scenarios {
+  plain = "VVV\nV#V\nVVV\n\nVVV\nV.V\nVVV\n\nVVV\nVVV\nVVV\n"
+  commented = "; a bead\nVVV\nV#V ; its foot\nVVV\n; the end of the foot\n\nVVV\nV.V\nVVV\n\n"
+    + "; the top\nVVV\nVVV\nVVV\n; the end\n"
+  with_tool(() => {
+    report = run_command("-", input: commented)
+    expect report.exit_code == 0 and report == run_command("-", input: plain)
+  })
+}
+
 // Runs the tool on a model that's drawn with its layers side by side.
 fn expect_report(options: Str, lines: [Str], expected: Str) {
   with_tool(() => {
