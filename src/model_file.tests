@@ -123,3 +123,28 @@ test "however its lines end, a drawing is refused or read with all its rows" (
 
   expect model.cubes.count() == rows.size
 }
+
+table Line    | text: Str   | is_comment: Bool {
+  short_row   | "#"         | false
+  long_row    | "#V ; ends" | false
+  wrong_row   | "x"         | false
+  blank       | " "         | false
+  comment     | " ; #"      | true
+  cut_comment | ";\r#"      | true
+}
+
+// Returns every file that has this many lines.
+fn files_of(size: Int) -> List<List<Line>> {
+  if size == 0 { return [[]] }
+  files_of(size - 1).flat_map(start => Line.all.map(line => start + [line]))
+}
+
+fn text_of(lines: [Line]) -> Text { lines.map(line => line.text).join("\n") }
+
+test "a file that's accepted is the same model, whether or not its comments were meant to end layers" {
+  for lines in files_of(each(1..=5)) {
+    model = parse(text_of(lines)) catch _ { continue }
+    expect parse(text_of(lines.filter(line => not line.is_comment))) == model
+    expect parse(text_of(lines.map(line => if line.is_comment { :blank } else { line }))) == model
+  }
+}
