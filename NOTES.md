@@ -46,7 +46,9 @@
 - Orientations that tie on resin left, on unvented chambers and on holes are ranked by cubes cut,
   then by resin trapped before drilling, and then by their order in the table.
 - Slices leave out the layers that have no resin, no hole and no vent.
-- A line with only a comment doesn't start a new layer. Spaces may end a row, but not begin one.
+- Spaces may end a row, but not begin one.
+- A wrong symbol, a stray CR and a comment between rows are reported in the file's order, and before
+  uneven sizes. Of several comment lines between two rows, the first is given.
 - Lines end with LF or CR LF. A CR in the middle of a line is refused, even in a comment.
 
 With `--vents`:

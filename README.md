@@ -29,6 +29,11 @@ a blank line between layers. All the layers have to be the same size.
 | `.` | an empty cell |
 | `;` | the start of a comment, to the end of the line |
 
+A comment doesn't end a layer. If two rows have comment lines between them but no blank line, the
+file is refused, with exit code 1:
+
+    drain: line 4: a comment between rows needs a blank line beside it, or belongs at the end of a row
+
 ## The report
 This is the report on [examples/knob.txt](examples/knob.txt):
 

@@ -8,6 +8,7 @@ pub type Mistake =
   | no_layers
   | unknown_symbol(line: Int, column: Int)
   | bare_carriage_return(line: Int, column: Int)
+  | comment_between_rows(line: Int)
   | uneven_row(line: Int, columns: Int, expected: Int)
   | uneven_layer(line: Int, rows: Int, expected: Int)
 
@@ -17,6 +18,7 @@ pub fn Mistake.message(self) -> Text {
     :unknown_symbol(line, column) => "line {line}, column {column}: expected #, V or ."
     :bare_carriage_return(line, column) =>
       "line {line}, column {column}: lines have to end with LF or CR LF, and not CR alone"
+    :comment_between_rows(line) => "line {line}: a comment between rows needs a blank line beside it, or belongs at the end of a row"
     :uneven_row(line, columns, expected) =>
       "line {line}: this row has {columns.with_noun("cell")}, but the first has {expected}"
     :uneven_layer(line, rows, expected) =>
@@ -46,26 +48,40 @@ pub fn parse(file: [u8]) -> Model {
 
 // Every layer that this returns has at least one row.
 fn read_layers(file: [u8]) -> List<List<Row>> {
-  var layers = List<List<Row>>(), line = 0, starts_layer = true
-  for text in file.split('\n') {
-    line += 1
+  lines = file.split('\n').list()
+  var layers = List<List<Row>>(), previous = LineKind.blank
+  for index, text in lines {
+    line = index + 1
 
     // An editor may show this as the end of a line, so a comment mustn't run on past it.
     if text.trim_end().find('\r') is some(at) { fail Mistake.bare_carriage_return(line, at + 1) }
 
-    (before_comment, comment) = text.cut(';')
-    symbols = before_comment.trim_end()
-    if symbols.is_empty() {
-      if comment is none { starts_layer = true }
-      continue
+    kind = kind_of(text)
+    if kind is :row {
+      if previous is not :row { layers.push([]) }
+      layers[layers.size - 1].push(read_row(symbols_in(text), line))
+    } else if kind is :comment and previous is :row and goes_on_with_a_row(lines[index..]) {
+      // There's no telling whether it was meant to end the layer.
+      fail Mistake.comment_between_rows(line)
     }
 
-    if starts_layer { layers.push([]) }
-    starts_layer = false
-    layers[layers.size - 1].push(read_row(symbols, line))
+    previous = kind
   }
 
   layers
+}
+
+type LineKind = row | comment | blank
+
+fn kind_of(text: [u8]) -> LineKind {
+  if not symbols_in(text).is_empty() { :row } else if text.has(';') { :comment } else { :blank }
+}
+
+fn symbols_in(text: [u8]) -> [u8] { text.cut(';').0.trim_end() }
+
+// Returns whether the first of these lines that isn't a comment is a row.
+fn goes_on_with_a_row(lines: [[u8]]) -> Bool {
+  lines.first_where(text => kind_of(text) is not :comment) is some(next) and kind_of(next) is :row
 }
 
 fn read_row(symbols: [u8], line: Int) -> Row {

@@ -10,7 +10,7 @@ test "layers are read from the bottom up, and rows from the back" {
 }
 
 test "comments, spare blank lines and an editor's habits change nothing" {
-  expect parse("\u{FEFF}; a key\r\n\r\n#. ; back\r\n; no new layer\r\n.V\r\n \r\n\r\n..\t\r\n##")
+  expect parse("\u{FEFF}; a key\r\n\r\n#. ; back\r\n.V\r\n; its end\r\n \r\n\r\n..\t\r\n##")
     == parse("#.\n.V\n\n..\n##\n")
 }
 
@@ -20,6 +20,14 @@ test "a mistake is reported with its place" {
   expect parse("##\n #\n") fails :unknown_symbol(2, 1)
   expect parse("##\n\n###\n") fails :uneven_row(3, 3, 2)
   expect parse("#\n#\n\n#\n") fails :uneven_layer(4, 1, 2)
+}
+
+test "a comment between rows is reported in the file's order, and before uneven sizes" {
+  expect parse("#\n; a\n ; b\n#\n; c\n#\n") fails :comment_between_rows(2)
+  expect parse(each("#\n;\nx", "#\n;\n#\r#", "#\n;\n;\r#\n#")) fails :comment_between_rows(2)
+  expect parse("x\n;\n#") fails :unknown_symbol(1, 1)
+  expect parse("#\n;\n;\r#\n\n#") fails :bare_carriage_return(3, 2)
+  expect parse("#\n##\n\n#\n;\n#") fails :comment_between_rows(5)
 }
 
 test "rows that end in a bare carriage return aren't lost in a comment" {
@@ -94,10 +102,10 @@ test "every cell of a box lands in its place, whatever comments and spaces are a
   var file: Text = ["", "\u{FEFF}", "\n", "; #V.\n\n"][rng.below(4)]
   for layer in drawn {
     for row in layer {
-      file.add(row + ["\n", "\r\n", " \t\n", ";V\n", " ; #; #\n", "\n ; ..\n"][rng.below(6)])
+      file.add(row + ["\n", "\r\n", " \t\n", ";V\n", " ; #; #\n"][rng.below(5)])
     }
 
-    file.add(["\n", "\r\n", " \n\n", "\n; ##\n"][rng.below(4)])
+    file.add(["\n", "\r\n", " \n\n", "\n; ##\n", " ; ..\n\n"][rng.below(5)])
   }
 
   expect rows_of(parse(file)) == drawn
@@ -147,4 +155,22 @@ test "a file that's accepted is the same model, whether or not its comments were
     expect parse(text_of(lines.filter(line => not line.is_comment))) == model
     expect parse(text_of(lines.map(line => if line.is_comment { :blank } else { line }))) == model
   }
+}
+
+test "a comment that's refused would have changed the number of layers, as a blank line" {
+  for lines in files_of(each(1..=5)) {
+    _ = parse(text_of(lines)) catch mistake {
+      :comment_between_rows(number) = mistake else continue
+      expect lines[number - 1].is_comment
+      blanked: List<Line> = lines[..number - 1] + [Line.blank] + lines[number..]
+      expect count_layers(blanked) == count_layers(lines) + 1
+    }
+  }
+}
+
+fn count_layers(lines: [Line]) -> Int {
+  lines
+    .filter(line => not line.is_comment)
+    .split_where(line => line is :blank)
+    .count(rows => not rows.is_empty())
 }
