@@ -419,7 +419,7 @@ test "a vent can make another drain hole possible" with scenarios {
     Holes to drill, in this order:
       1. Cut 2 cubes from layer 2, row 2, column 2, toward the bottom (downward).
       2. Cut 2 cubes from layer 2, row 2, column 4, toward the bottom (vent).
-      3. Cut 1 cube from layer 2, row 2, column 5, toward the left (sideways).
+      3. Cut 1 cube from layer 2, row 2, column 5, toward the left (sideways). No drill reaches it: cut it before printing.
 
     Recounted, the drilled model traps no resin.
 
@@ -977,4 +977,154 @@ test "the example button's hole is widened, but not through its visible mark" wi
     expect report.contains("toward the bottom (downward), and 7 more to widen it.\n")
     expect report.contains("  V##VV    VooVV\n") and report.contains("  V###V    VoooV\n")
   })
+}
+
+test "a hole in a wall between two chambers is out of a drill's reach" with scenarios {
+  model = ["VVVVV VVVVV VVVVV", "V#VVV V.#.V VVVVV", "VVVVV VVVVV VVVVV"]
+  expected = """
+    The model is 5 wide, 3 deep and 3 high, with 43 cubes (41 visible) in 1 piece.
+
+    Side down  Chambers  Cups  Trapped  Holes  Cubes cut  Still trapped
+    bottom            2     0        2      2          2              0  best
+    top               2     0        2      0          0              2
+    left              2     0        2      2          2              0
+    right             2     0        2      1          1              1
+    front             2     0        2      2          2              0
+    back              2     0        2      2          2              0
+
+    Printed with its bottom down, it traps 2 cells of resin:
+      A sealed chamber of 1 cell, lowest at layer 2, row 2, column 2.
+      A sealed chamber of 1 cell, lowest at layer 2, row 2, column 4.
+
+    Holes to drill, in this order:
+      1. Cut 1 cube from layer 1, row 2, column 2, toward the bottom (downward).
+      2. Cut 1 cube from layer 2, row 2, column 3, toward the left (sideways). No drill reaches it: cut it before printing.
+
+    Recounted, the drilled model traps no resin.
+
+    Slices, laid out as in the model's file:
+      # hidden cube   V visible cube   . air   ~ trapped resin   o hole
+
+    Layer 1
+      before   after
+      VVVVV    VVVVV
+      V#VVV    VoVVV
+      VVVVV    VVVVV
+
+    Layer 2
+      before   after
+      VVVVV    VVVVV
+      V~#~V    V.o.V
+      VVVVV    VVVVV
+
+    """
+  expect_report("--down bottom", model, expected)
+}
+
+test "a drill may come through an earlier hole, or from behind a hole's first cube" with scenarios {
+  model = [
+    "VVVVVVVVV VVVVVVVVV VVVVVVVVV VVVVVVVVV VVVVVVVVV",
+    "VVVVVVVVV ..VV.##.# V#VVVVVVV V#VVVVVVV V.VVVVVVV",
+    "VVVVVVVVV VVVVVVVVV VVVVVVVVV VVVVVVVVV VVVVVVVVV",
+  ]
+  expected = """
+    The model is 9 wide, 3 deep and 5 high, with 130 cubes (125 visible) in 1 piece.
+
+    Side down  Chambers  Cups  Trapped  Holes  Cubes cut  Still trapped
+    bottom            2     1        3      3          5              0
+    top               2     0        2      2          3              0  best
+    left              2     0        2      0          0              2
+    right             2     1        4      3          5              0
+    front             2     0        2      2          3              0
+    back              2     0        2      2          3              0
+
+    Printed with its bottom down, it traps 3 cells of resin:
+      A sealed chamber of 1 cell, lowest at layer 2, row 2, column 5.
+      A sealed chamber of 1 cell, lowest at layer 2, row 2, column 8.
+      A cup of 1 cell, lowest at layer 5, row 2, column 2.
+
+    Holes to drill, in this order:
+      1. Cut 1 cube from layer 2, row 2, column 9, toward the right (sideways).
+      2. Cut 2 cubes from layer 2, row 2, column 6, toward the right (sideways).
+      3. Cut 2 cubes from layer 4, row 2, column 2, toward the bottom (downward).
+
+    Recounted, the drilled model traps no resin.
+
+    Slices, laid out as in the model's file:
+      # hidden cube   V visible cube   . air   ~ trapped resin   o hole
+
+    Layer 2
+      before      after
+      VVVVVVVVV   VVVVVVVVV
+      ..VV~##~#   ..VV.oo.o
+      VVVVVVVVV   VVVVVVVVV
+
+    Layers 3 to 4
+      before      after
+      VVVVVVVVV   VVVVVVVVV
+      V#VVVVVVV   VoVVVVVVV
+      VVVVVVVVV   VVVVVVVVV
+
+    Layer 5
+      before      after
+      VVVVVVVVV   VVVVVVVVV
+      V~VVVVVVV   V.VVVVVVV
+      VVVVVVVVV   VVVVVVVVV
+
+    """
+  expect_report("--down bottom", model, expected)
+}
+
+test "a vent may be out of a drill's reach too" with scenarios {
+  model = [
+    "VVVVVV VVVVVV VVVVVV VVVVVV",
+    "V#VV#V V.VV.# V.##.V VVVVVV",
+    "VVVVVV VVVVVV VVVVVV VVVVVV",
+  ]
+  expected = """
+    The model is 6 wide, 3 deep and 4 high, with 68 cubes (63 visible) in 1 piece.
+
+    Side down  Chambers  Cups  Trapped  Holes  Cubes cut  Still trapped  Unvented
+    bottom            2     0        4      4          5              0         0  best
+    top               2     0        4      2          2              3         0
+    left              2     0        4      4          5              0         0
+    right             2     0        4      4          5              0         0
+    front             2     0        4      4          5              0         0
+    back              2     0        4      4          5              0         0
+
+    Printed with its bottom down, it traps 4 cells of resin:
+      A sealed chamber of 2 cells, lowest at layer 2, row 2, column 2.
+      A sealed chamber of 2 cells, lowest at layer 2, row 2, column 5.
+
+    Holes to drill, in this order:
+      1. Cut 1 cube from layer 1, row 2, column 2, toward the bottom (downward).
+      2. Cut 1 cube from layer 1, row 2, column 5, toward the bottom (downward).
+      3. Cut 1 cube from layer 2, row 2, column 6, toward the right (vent).
+      4. Cut 2 cubes from layer 3, row 2, column 3, toward the right (vent). No drill reaches it: cut it before printing.
+
+    Recounted, the drilled model traps no resin.
+
+    Slices, laid out as in the model's file:
+      # hidden cube   V visible cube   . air   ~ trapped resin   o hole   * vent
+
+    Layer 1
+      before   after
+      VVVVVV   VVVVVV
+      V#VV#V   VoVVoV
+      VVVVVV   VVVVVV
+
+    Layer 2
+      before   after
+      VVVVVV   VVVVVV
+      V~VV~#   V.VV.*
+      VVVVVV   VVVVVV
+
+    Layer 3
+      before   after
+      VVVVVV   VVVVVV
+      V~##~V   V.**.V
+      VVVVVV   VVVVVV
+
+    """
+  expect_report("--vents --down bottom", model, expected)
 }
