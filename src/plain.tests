@@ -254,3 +254,18 @@ pub fn Shape.widening(self, row: [Point], toward: Side, down: Side) -> List<Poin
 
   cut
 }
+
+// Pushes a drill in from each cell of the outside, and returns whether one comes to the row end on.
+pub fn Shape.can_drill(self, row: [Point]) -> Bool {
+  Side.all.any(toward => {
+    @inside.any(start => {
+      if @inside.has(next_toward(start, toward.opposite())) { return false }
+      var tip = start
+      while @inside.has(tip) and not @cubes.has(tip) { tip = next_toward(tip, toward) }
+
+      var drilled: List<Point> = [tip]
+      while drilled.size < row.size { drilled.push(next_toward(drilled[drilled.size - 1], toward)) }
+      Set.of(drilled) == Set.of(row)
+    })
+  })
+}

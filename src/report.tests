@@ -23,6 +23,9 @@ fn cubes_to_cut(line: Str) -> List<Point> {
   cubes
 }
 
+// Returns the word that a line of the list of holes has in parentheses.
+fn kind(line: Str) -> Str? { line.cut('(').1.map(rest => rest.cut(')').0) }
+
 // Returns the volume in the line that starts with these words. "No resin" has no number.
 fn volume_after(report: Str, words: Str) -> Int {
   line = report.lines().first_where(line => line.starts_with(words)) else panic("a line is missing")
@@ -68,7 +71,7 @@ fn check_report(model: Model, down: Side, max_length: Int?) {
     expect cubes.all(cube => shape.cubes.has(cube) and not shape.visible.has(cube))
     expect shape.stays_whole(cubes)
     rise = plain.height(next_toward(cubes[0], direction(line)), down) - plain.height(cubes[0], down)
-    expect (rise, line.words().last()) is (-1, some("(downward).")) | (0, some("(sideways)."))
+    expect (rise, kind(line)) is (-1, some("downward")) | (0, some("sideways"))
     shape = shape.without(cubes)
   }
 
@@ -108,7 +111,7 @@ fn check_vents(model: Model, down: Side, max_length: Int?) {
     expect numbers(line)[0] == index + 1 and cubes.size <= (max_length else cubes.size)
     expect cubes.all(cube => shape.cubes.has(cube) and not shape.visible.has(cube))
     expect shape.stays_whole(cubes)
-    if line.ends_with("(vent).") { vents.extend(cubes) } else { drains.extend(cubes) }
+    if kind(line) == "vent" { vents.extend(cubes) } else { drains.extend(cubes) }
   }
 
   after = before.without(drains + vents)
@@ -199,6 +202,13 @@ test "the table is the same for any side down, and marks the side whose plan is 
   expect report == write(model, marked[0], none)
 }
 
+// Returns what should follow the parentheses in the line for a hole that's about to be cut.
+fn plain_ending(shape: Shape, row: [Point], further: [Point]) -> Text {
+  var ending: Text = if further.is_empty() { "." } else { ", and {further.size} more to widen it." }
+  if not shape.can_drill(row) { ending.add(" No drill reaches it: cut it before printing.") }
+  ending
+}
+
 test "each wide hole's line gives its row, and the number of cubes that can be cut beside it" (
   seed: u64,
   down: Side,
@@ -213,7 +223,7 @@ test "each wide hole's line gives its row, and the number of cubes that can be c
     (start, ending) = line.cut(')')
     row = cubes_to_cut(start)
     further = shape.widening(row, direction(line), down)
-    expect ending == if further.is_empty() { "." } else { ", and {further.size} more to widen it." }
+    expect ending == plain_ending(shape, row, further)
     shape = shape.without(row + further)
   }
 
@@ -223,4 +233,36 @@ test "each wide hole's line gives its row, and the number of cubes that can be c
     report.lines().first_where(line => line.starts_with(down.name)) else panic("a side has a row")
   expect numbers(figures)[3..]
     == [hole_lines.size, before.cubes.size - shape.cubes.size, shape.trapped(down).size]
+}
+
+// Makes the holes and vents in the listed order, and sees what each line should have warned of.
+fn check_warnings(model: Model, down: Side, max_length: Int?, with_vents: Bool, is_wide: Bool) {
+  var shape = plain.shape_of(model)
+  report = write(model, down, max_length, with_vents, is_wide)
+  for line in report.lines().filter(line => line.contains(". Cut ")) {
+    (start, ending) = line.cut(')')
+    row = cubes_to_cut(start)
+    is_widened = is_wide and kind(line) != "vent"
+    further: List<Point> = if is_widened { shape.widening(row, direction(line), down) } else { [] }
+    expect ending == plain_ending(shape, row, further)
+    shape = shape.without(row + further)
+  }
+}
+
+test "a line warns of just what a user would find on making the holes in order" (
+  seed: u64,
+  down: Side,
+  max_length: ShortLimit?,
+  with_vents: Bool,
+  is_wide: Bool,
+) {
+  check_warnings(random_hollow_model(seed), down, max_length, with_vents, is_wide)
+  check_warnings(random_model(seed), down, max_length, with_vents, is_wide)
+}
+
+test "the warnings are right in many models, with each side down" {
+  down = each(Side.all)
+  for seed in 0..10 {
+    check_warnings(random_hollow_model(u64(seed)), down, none, true, seed % 2 == 0)
+  }
 }
