@@ -21,11 +21,13 @@
 8. No vent cuts a visible cube or splits my model, in the listed order.
 9. With any side down, asking for vents never leaves more resin inside.
 10. No resin stays in a widened hole.
+11. A hole or vent without the sentence about the drill can be reached in a straight line from
+    outside, in the listed order.
 
 ## Other rules
 - A whole cube is marked as visible, which protects all six of its faces.
-- A drill needn't reach a hole from outside. A hole may cross an inner wall, or open out at its
-  side, and then has to be cut in the model before it's printed.
+- A drill's reach plays no part in choosing the holes or the best side. A hole may cross an inner
+  wall, or open out at its side, and its line says so if no drill reaches it.
 - There's no limit on a hole's length unless the user sets one.
 - The plan needn't be the best possible. Holes are chosen one at a time, and never taken back.
 - Any hidden part may be cut away, as long as the rest holds together.

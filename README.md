@@ -86,6 +86,18 @@ Volumes are in cells. A *sealed chamber* has no opening, and a *cup* has only wa
 upward. The best orientation leaves the least resin after drilling, and then needs the fewest holes.
 Places and slices always follow the file, counting from 1, whichever side is down.
 
+## Holes that no drill reaches
+A hole or vent may be in an inner wall. Its line then says so:
+
+    2. Cut 1 cube from layer 2, row 2, column 3, toward the left (sideways). No drill reaches it: cut it before printing.
+
+A drill *reaches* a hole or vent if, with the earlier ones made and widened, its row, carried on
+straight from either end, leaves the model's box without meeting a cube. For a row of one cube, any
+of the six directions will do. Its own widening doesn't count.
+
+Reach means only a clear straight line, of any length. Your drill may be too short or too thick for
+it, and it says nothing of the cubes that widen a hole.
+
 ## Vents
 A sealed chamber with one hole holds its resin like an upturned bottle. With `--vents`, each sealed
 chamber from which any resin drains also gets a vent, so that it would be open to the outside even

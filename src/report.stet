@@ -7,6 +7,7 @@ import ./outcomes { Outcome }
 import ./pieces
 import ./pockets { Pocket }
 import ./slices
+import ./warnings { Warnings }
 
 // Compares the six orientations, and then gives the plan for `down`, or else for the best of them.
 pub fn write(
@@ -77,8 +78,9 @@ fn describe_trapped(outcome: Outcome) -> Text {
 fn list_holes(outcome: Outcome) -> Text {
   if outcome.holes.is_empty() { return "No hole can be made.\n" }
   var text = "Holes to drill, in this order:\n"
+  found = warnings.find(outcome.before.model, outcome.holes)
   for index, hole in outcome.holes {
-    text.add("  {index + 1}. {describe_hole(hole, outcome.down)}\n")
+    text.add("  {index + 1}. {describe_hole(hole, outcome.down)}{warn(found[index])}\n")
   }
 
   text
@@ -91,6 +93,13 @@ fn describe_hole(hole: Hole, down: Side) -> Text {
     "Cut {hole.length.with_noun("cube")} from {first_cube}, toward the {hole.toward.name} ({kind})"
   if hole.widening.is_empty() { return "{cut}." }
   "{cut}, and {hole.widening.size.with_commas()} more to widen it."
+}
+
+// Each sentence starts with a space.
+fn warn(found: Warnings) -> Text {
+  var text = ""
+  if found.is_out_of_reach { text.add(" No drill reaches it: cut it before printing.") }
+  text
 }
 
 fn describe_remains(outcome: Outcome, max_length: Int?) -> Text {

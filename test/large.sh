@@ -34,3 +34,13 @@ draw 40 '((x + y) % 2 || z == 0) ? "#" : "."'
 "$PROGRAM" model --down bottom > report
 expect_line 'Printed with its bottom down, it traps 28,158 cells of resin:'
 expect_line 'Recounted, the drilled model traps no resin.'
+
+# A tube of 200,000 chambers that's open at its left end, so that a drill gets to each hole through
+# all of those before it. Looking along the whole tube for each would take minutes.
+awk 'function row(cell) {
+  for (i = 0; i < 200000; i++) printf "%s", cell; print "V"
+}
+function layer(cell) { row("VV"); row(cell); row("VV"); print "" }
+BEGIN { layer("VV"); layer("#."); layer("VV") }' > model
+"$PROGRAM" model --down bottom > report
+expect_line ' 200000. Cut 1 cube from layer 2, row 2, column 399999, toward the left (sideways).'
