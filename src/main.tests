@@ -974,7 +974,9 @@ test "the example button's hole is widened, but not through its visible mark" wi
   with_tool(() => {
     report = run_command("- --wide --down bottom", input: button).stdout
     expect report.contains("bottom            1     0        1      1          9              0\n")
-    expect report.contains("toward the bottom (downward), and 7 more to widen it.\n")
+    expect report.contains(
+      "toward the bottom (downward), and 7 more to widen it. Still narrow: 1 cube must stay.\n"
+    )
     expect report.contains("  V##VV    VooVV\n") and report.contains("  V###V    VoooV\n")
   })
 }
@@ -1127,4 +1129,143 @@ test "a vent may be out of a drill's reach too" with scenarios {
 
     """
   expect_report("--vents --down bottom", model, expected)
+}
+
+test "a hole whose mouth is among visible cubes is still narrow" with scenarios {
+  model = ["VVV ### VVV VVV", "V#V ### V.V VVV", "VVV ### VVV VVV"]
+  expected = """
+    The model is 3 wide, 3 deep and 4 high, with 35 cubes (25 visible) in 1 piece.
+
+    Side down  Chambers  Cups  Trapped  Holes  Cubes cut  Still trapped
+    bottom            1     0        1      1          6              0  best
+    top               1     0        1      0          0              1
+    left              1     0        1      1          7              0
+    right             1     0        1      1          7              0
+    front             1     0        1      1          7              0
+    back              1     0        1      1          7              0
+
+    Printed with its bottom down, it traps 1 cell of resin:
+      A sealed chamber of 1 cell, lowest at layer 3, row 2, column 2.
+
+    Holes to drill, in this order:
+      1. Cut 2 cubes from layer 2, row 2, column 2, toward the bottom (downward), and 4 more to widen it. Still narrow: 4 cubes must stay.
+
+    Recounted, the drilled model traps no resin.
+
+    Slices, laid out as in the model's file:
+      # hidden cube   V visible cube   . air   ~ trapped resin   o hole
+
+    Layer 1
+      before   after
+      VVV      VVV
+      V#V      VoV
+      VVV      VVV
+
+    Layer 2
+      before   after
+      ###      #o#
+      ###      ooo
+      ###      #o#
+
+    Layer 3
+      before   after
+      VVV      VVV
+      V~V      V.V
+      VVV      VVV
+
+    """
+  expect_report("--wide --down bottom", model, expected)
+}
+
+test "a hole is still narrow where a part hangs from a cube beside it" with scenarios {
+  model = [".#.. VVV. VVV.", "###V V.V. VVV.", ".#.. VVV. VVV."]
+  expected = """
+    The model is 4 wide, 3 deep and 3 high, with 23 cubes (18 visible) in 1 piece.
+
+    Side down  Chambers  Cups  Trapped  Holes  Cubes cut  Still trapped
+    bottom            1     0        1      1          4              0
+    top               1     0        1      0          0              1
+    left              1     0        1      1          3              0  best
+    right             1     0        1      1          4              0
+    front             1     0        1      1          3              0
+    back              1     0        1      1          3              0
+
+    Printed with its bottom down, it traps 1 cell of resin:
+      A sealed chamber of 1 cell, lowest at layer 2, row 2, column 2.
+
+    Holes to drill, in this order:
+      1. Cut 1 cube from layer 1, row 2, column 2, toward the bottom (downward), and 3 more to widen it. Still narrow: 1 cube must stay.
+
+    Recounted, the drilled model traps no resin.
+
+    Slices, laid out as in the model's file:
+      # hidden cube   V visible cube   . air   ~ trapped resin   o hole
+
+    Layer 1
+      before   after
+      .#..     .o..
+      ###V     oo#V
+      .#..     .o..
+
+    Layer 2
+      before   after
+      VVV.     VVV.
+      V~V.     V.V.
+      VVV.     VVV.
+
+    """
+  expect_report("--wide --down bottom", model, expected)
+}
+
+test "a hole that loses no further cube is narrow before it's out of reach, and a vent never is"
+    with scenarios {
+  model = ["VVVVV VVVVV VVVVV", "V#VVV V.#.V V#VVV", "VVVVV VVVVV VVVVV"]
+  expected = """
+    The model is 5 wide, 3 deep and 3 high, with 43 cubes (40 visible) in 1 piece.
+
+    Side down  Chambers  Cups  Trapped  Holes  Cubes cut  Still trapped  Unvented
+    bottom            2     0        2      3          3              0         1  best
+    top               2     0        2      3          3              0         1
+    left              2     0        2      3          3              0         1
+    right             2     0        2      2          2              1         0
+    front             2     0        2      3          3              0         1
+    back              2     0        2      3          3              0         1
+
+    Printed with its bottom down, it traps 2 cells of resin:
+      A sealed chamber of 1 cell, lowest at layer 2, row 2, column 2.
+      A sealed chamber of 1 cell, lowest at layer 2, row 2, column 4.
+
+    Holes to drill, in this order:
+      1. Cut 1 cube from layer 1, row 2, column 2, toward the bottom (downward). Still narrow: 4 cubes must stay.
+      2. Cut 1 cube from layer 2, row 2, column 3, toward the left (sideways). Still narrow: 3 cubes must stay. No drill reaches it: cut it before printing.
+      3. Cut 1 cube from layer 3, row 2, column 2, toward the top (vent).
+
+    Recounted, the drilled model traps no resin.
+
+    No vent can be made for:
+      A sealed chamber of 1 cell, lowest at layer 2, row 2, column 4.
+
+    Slices, laid out as in the model's file:
+      # hidden cube   V visible cube   . air   ~ trapped resin   o hole   * vent
+
+    Layer 1
+      before   after
+      VVVVV    VVVVV
+      V#VVV    VoVVV
+      VVVVV    VVVVV
+
+    Layer 2
+      before   after
+      VVVVV    VVVVV
+      V~#~V    V.o.V
+      VVVVV    VVVVV
+
+    Layer 3
+      before   after
+      VVVVV    VVVVV
+      V#VVV    V*VVV
+      VVVVV    VVVVV
+
+    """
+  expect_report("--wide --vents --down bottom", model, expected)
 }
