@@ -235,16 +235,19 @@ pub fn Shape.stays_whole(self, cut: [Point]) -> Bool {
   groups(@cubes).all(piece => groups(piece.difference(Set.of(cut))).size == 1)
 }
 
+// Returns the cubes that a hole would lose if nothing had to stay.
+pub fn Shape.cubes_along(self, row: [Point], toward: Side, down: Side) -> List<Point> {
+  row.flat_map(cube => {
+    Side.all.map(side => next_toward(cube, side)).filter(next => {
+      is_in_line = height(next, toward) != height(cube, toward)
+      @cubes.has(next) and not is_in_line and height(next, down) >= height(cube, down)
+    })
+  })
+}
+
 // Returns the further cubes that widen a hole, which hasn't been cut yet.
 pub fn Shape.widening(self, row: [Point], toward: Side, down: Side) -> List<Point> {
-  wanted = row
-    .flat_map(cube => {
-      Side.all.map(side => next_toward(cube, side)).filter(next => {
-        is_in_line = height(next, toward) != height(cube, toward)
-        not is_in_line and height(next, down) >= height(cube, down)
-      })
-    })
-    .filter(cube => @cubes.has(cube) and not @visible.has(cube))
+  wanted = @cubes_along(row, toward, down).filter(cube => not @visible.has(cube))
   if @stays_whole(row + wanted) { return wanted }
 
   var cut = List<Point>()

@@ -203,8 +203,14 @@ test "the table is the same for any side down, and marks the side whose plan is 
 }
 
 // Returns what should follow the parentheses in the line for a hole that's about to be cut.
-fn plain_ending(shape: Shape, row: [Point], further: [Point]) -> Text {
+// `along` is the cubes that widening should take, and `further` is those that it can.
+fn plain_ending(shape: Shape, row: [Point], along: [Point], further: [Point]) -> Text {
   var ending: Text = if further.is_empty() { "." } else { ", and {further.size} more to widen it." }
+  kept = along.count(cube => not further.has(cube))
+  if kept > 0 {
+    ending.add(" Still narrow: {kept} {if kept == 1 { "cube" } else { "cubes" }} must stay.")
+  }
+
   if not shape.can_drill(row) { ending.add(" No drill reaches it: cut it before printing.") }
   ending
 }
@@ -222,8 +228,9 @@ test "each wide hole's line gives its row, and the number of cubes that can be c
   for line in hole_lines {
     (start, ending) = line.cut(')')
     row = cubes_to_cut(start)
+    along = shape.cubes_along(row, direction(line), down)
     further = shape.widening(row, direction(line), down)
-    expect ending == plain_ending(shape, row, further)
+    expect ending == plain_ending(shape, row, along, further)
     shape = shape.without(row + further)
   }
 
@@ -242,9 +249,13 @@ fn check_warnings(model: Model, down: Side, max_length: Int?, with_vents: Bool, 
   for line in report.lines().filter(line => line.contains(". Cut ")) {
     (start, ending) = line.cut(')')
     row = cubes_to_cut(start)
-    is_widened = is_wide and kind(line) != "vent"
-    further: List<Point> = if is_widened { shape.widening(row, direction(line), down) } else { [] }
-    expect ending == plain_ending(shape, row, further)
+    var along = List<Point>(), further = List<Point>()
+    if is_wide and kind(line) != "vent" {
+      along = shape.cubes_along(row, direction(line), down)
+      further = shape.widening(row, direction(line), down)
+    }
+
+    expect ending == plain_ending(shape, row, along, further)
     shape = shape.without(row + further)
   }
 }
