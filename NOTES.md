@@ -1,13 +1,7 @@
 # Notes
 
 ## Open questions about the spec
-- **What should `--wide` do where widening would cut a visible cube, or split the model?** The ticket
-  makes no exception, but rules 3 and 4 forbid both. Here the hole is still made, and is widened by
-  all but the cubes that those rules keep, so it may stay narrow in places. Its line gives only the
-  number that are cut. The alternatives are to leave such a hole narrow, or to choose another.
-- **May `--wide` leave more resin than narrow holes would?** Here it may, as each hole is widened at
-  once, and that can leave a later hole no safe way through. The alternative is to widen the holes
-  only after they've all been chosen.
+None.
 
 ## Rules that must always hold
 1. A cell is called trapped exactly when its liquid can't leave by moving sideways or downward.
@@ -23,6 +17,8 @@
 10. No resin stays in a widened hole.
 11. A hole or vent without the sentence about the drill can be reached in a straight line from
     outside, in the listed order.
+12. With `--wide`, a drain hole that isn't called narrow has lost every cube along its sides, but for
+    those underneath it.
 
 ## Other rules
 - A whole cube is marked as visible, which protects all six of its faces.
@@ -78,10 +74,12 @@ With `--wide`:
   the model as that leaves it. Vents aren't widened, and `--max-length` limits only a hole's length.
 - Widening cuts the cubes that share a face with the hole's long sides, but not those beyond its
   ends, nor those underneath a sideways hole. A hole of one cube goes by the way it's said to point.
-- A visible cube stays, and so does one whose loss would split a piece or remove the last of it. If
-  the hidden cubes can all go, they do.
+- A visible cube stays, and so does one whose loss would split a piece or remove the last of it. The
+  hole is still made. If the hidden cubes can all go, they do.
 - Otherwise they're taken one at a time, from the hole's first cube to its last and in the table's
   order of sides, and then in the reverse order, until no more can go.
+- "Still narrow" counts the cubes that stay as they stand once that hole is widened, even if a later
+  hole or vent removes them.
 - The further cubes are part of the drain hole: in the slices, in "Cubes cut" and the choice of the
   best side, when the drain holes are plugged, and as something that a later vent mustn't touch.
 - A chamber that drains only by way of the further cubes needs a vent like any other.

@@ -149,7 +149,7 @@ The report on [examples/button.txt](examples/button.txt) then has these parts:
     bottom            1     0        1      1          9              0
 
     Holes to drill, in this order:
-      1. Cut 2 cubes from layer 2, row 3, column 3, toward the bottom (downward), and 7 more to widen it.
+      1. Cut 2 cubes from layer 2, row 3, column 3, toward the bottom (downward), and 7 more to widen it. Still narrow: 1 cube must stay.
 
     Layer 1
       before   after
@@ -168,9 +168,13 @@ The report on [examples/button.txt](examples/button.txt) then has these parts:
       VVVVV    VVVVV
 
 That's 7 more and not 8, because widening never cuts a visible cube. Nor does it cut one that holds
-a piece together, or is the last of it. So a hole may stay narrow in places: go by the slices, which
-draw the further cubes as `o`. "Cubes cut" includes them, also in choosing the best side, and
-"Holes" counts the hole once. `--max-length` limits only its length, and vents aren't widened.
+a piece together, or is the last of it. "Still narrow" counts the cubes that have to stay, as they
+stand once that hole is widened. It appears even if no further cube is cut, and comes before any
+sentence about the drill.
+
+Slices draw the further cubes as `o`. "Cubes cut" includes them, also in choosing the best side, and
+"Holes" counts the hole once. `--max-length` limits only its length. Vents aren't widened, and are
+never called narrow.
 
 Each hole is widened before the next hole or vent is chosen, so the plan may differ from the one
 without `--wide`. It may need fewer holes, or now and then leave more resin, where the cubes that

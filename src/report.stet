@@ -26,7 +26,7 @@ pub fn write(
     describe_trapped(chosen),
   ]
   if chosen.before.volume() > 0 {
-    sections.push(list_holes(chosen))
+    sections.push(list_holes(chosen, is_wide))
     sections.push(describe_remains(chosen, max_length))
     if not chosen.unvented.is_empty() {
       sections.push("No vent can be made for:\n{list_pockets(chosen.unvented)}")
@@ -75,10 +75,10 @@ fn describe_trapped(outcome: Outcome) -> Text {
   "{opening} {volume.with_noun("cell")} of resin:\n{list_pockets(outcome.before.pockets)}"
 }
 
-fn list_holes(outcome: Outcome) -> Text {
+fn list_holes(outcome: Outcome, is_wide: Bool) -> Text {
   if outcome.holes.is_empty() { return "No hole can be made.\n" }
   var text = "Holes to drill, in this order:\n"
-  found = warnings.find(outcome.before.model, outcome.holes)
+  found = warnings.find(outcome.before.model, outcome.down, is_wide, outcome.holes)
   for index, hole in outcome.holes {
     text.add("  {index + 1}. {describe_hole(hole, outcome.down)}{warn(found[index])}\n")
   }
@@ -98,6 +98,10 @@ fn describe_hole(hole: Hole, down: Side) -> Text {
 // Each sentence starts with a space.
 fn warn(found: Warnings) -> Text {
   var text = ""
+  if found.cubes_kept > 0 {
+    text.add(" Still narrow: {found.cubes_kept.with_noun("cube")} must stay.")
+  }
+
   if found.is_out_of_reach { text.add(" No drill reaches it: cut it before printing.") }
   text
 }

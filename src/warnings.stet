@@ -3,17 +3,21 @@ import ./cell_set { CellSet }
 import ./geometry { Bounds, Point, Side }
 import ./holes { Hole }
 import ./model { Model }
+import ./widening
 
-pub data Warnings { is_out_of_reach: Bool }
+// `cubes_kept` counts those that widening would cut, but has to leave.
+pub data Warnings { cubes_kept: Int, is_out_of_reach: Bool }
 
 // Returns the warnings for each hole or vent, in the same order.
-pub fn find(model: Model, planned: [Hole]) -> List<Warnings> {
+pub fn find(model: Model, down: Side, is_wide: Bool, planned: [Hole]) -> List<Warnings> {
   var work = Workpiece { cubes: model.cubes }, found = List<Warnings>()
   for hole in planned {
     work.cut(hole.row())
     is_reached = work.lets_a_drill_into(hole)
     work.cut(hole.widening)
-    found.push(Warnings { is_out_of_reach: not is_reached })
+    is_widened = is_wide and not hole.is_vent
+    cubes_kept = if is_widened { widening.count_beside(work.cubes, down, hole) } else { 0 }
+    found.push(Warnings { cubes_kept, is_out_of_reach: not is_reached })
   }
 
   found

@@ -1,4 +1,5 @@
 // Opens out a drain hole, as far as the rules for any cut allow.
+import ./cell_set { CellSet }
 import ./drainage
 import ./geometry { Point, Side, share_a_face }
 import ./holes { Hole, steps_to }
@@ -43,6 +44,11 @@ pub fn widen(edit model: Model, down: Side, hole: Hole) -> List<Point> {
     // that hangs from its first cube, where going forward again would take just one more.
     beside.reverse()
   }
+}
+
+// Returns how many of these cubes are where widening the hole would cut.
+pub fn count_beside(cubes: CellSet, down: Side, hole: Hole) -> Int {
+  cells_beside(hole, down).count(cell => cubes.has(cell))
 }
 
 // Returns the cells along the hole's long sides, but not those underneath it.
