@@ -1,5 +1,6 @@
+import sim
 import ./plain { Cut, Shape }
-import ./samples { ShortLimit, at, draw, random_hollow_model, random_model }
+import ./samples { Filling, ShortLimit, at, draw, filled_box, random_hollow_model, random_model }
 
 // Returns the hole that leads straight away from a trapped cell.
 fn straight(inlet: Point, toward: Side, length: Int) -> Hole {
@@ -261,5 +262,16 @@ test "nothing is missed or wasted in many models, with each side down" {
   down = each(Side.all)
   for seed in 0..40 {
     check_nothing_is_missed_or_wasted(random_model(u64(seed)), down, none)
+  }
+}
+
+// A model of 200 cubes a side has to fit in 1 GB, which is 125 bytes a cell. Freed memory counts
+// here too, so this also notices repeated work, and unlike a clock it gives the same answer each
+// time.
+test "planning asks for at most 125 bytes a cell, whatever is inside the model" {
+  model = filled_box(each(Filling.all), u64(each(0..6)))
+  for down in [Side.bottom, Side.top, Side.left] {
+    expect sim.bytes_allocated(() => { _ = plan(model, down, none) })
+      <= 125 * model.bounds().volume()
   }
 }

@@ -64,3 +64,34 @@ pub fn random_hollow_model(seed: u64) -> Model {
 
 // A limit on a hole's length that's low enough to matter in a random model.
 pub type ShortLimit = Int where 1 <= it <= 3
+
+pub type Filling = nothing | bubbles | boxes | ribs | core
+
+// Returns a box that has a hidden base and this inside it. The seed chooses the thickness of its
+// parts, the gaps between them, and whether the rest of its skin is visible.
+pub fn filled_box(filling: Filling, seed: u64) -> Model {
+  var rng = random.new(seed)
+  (wall, gap, has_visible_skin) = (rng.between(1, 3), rng.between(1, 4), rng.below(2) == 0)
+  size = 32
+  var model = Model(Bounds { columns: size, rows: size, layers: size })
+  for layer in 0..size {
+    for row in 0..size {
+      for column in 0..size {
+        depth = [column, row, layer].map(n => min(n, size - 1 - n)).min() else panic("it has three")
+        is_solid = match filling {
+          :nothing => false
+          :bubbles => rng.below(100) > 0
+          :boxes => depth % (wall + gap) < wall
+          :ribs => column % (wall + gap) < wall or row % (wall + gap) < wall
+          :core => depth > gap or (column == size / 2 and row == size / 2)
+        }
+
+        if depth == 0 or is_solid {
+          model.add_cube(at(column, row, layer), has_visible_skin and depth == 0 and layer > 0)
+        }
+      }
+    }
+  }
+
+  model
+}
