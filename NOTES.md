@@ -37,7 +37,8 @@ None.
 - A drain hole of one cube is said to point the way that it comes out: downward if it can, and
   otherwise to the first such side in the table's order.
 - The lowest resin is drained first, even where a hole higher up would be shorter. Within a level
-  the shortest hole wins, and then one that points down.
+  the shortest hole wins, and then one that points down. Ties go to the first cube that's earliest in
+  the file, and then to the table's earliest direction.
 - If the lowest resin in a pocket can't be reached, a hole higher up drains as much as it can.
 - Only cubes that share a face hold together. A model may start in several pieces, and no hole
   splits one or removes one whole. That holds after each hole, if they're made in the listed order.

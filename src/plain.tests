@@ -123,8 +123,8 @@ pub fn Shape.is_drained_by(self, cut: [Point], wet: Set<Point>, down: Side) -> B
     and not @without(cut).trapped(down).has_all(wet)
 }
 
-// A row of cubes, the trapped cell that flows into it, and whether it points down.
-pub data Cut { inlet: Point, cubes: List<Point>, is_downward: Bool }
+// A row of cubes, the trapped cell that flows into it, and the side that it points to.
+pub data Cut { inlet: Point, cubes: List<Point>, toward: Side }
 
 // Returns every row of hidden cubes that liquid could run through, from a trapped cell to one that
 // drains. Some of them may split the model.
@@ -135,7 +135,8 @@ pub fn Shape.draining_cuts(self, down: Side) -> List<Cut> {
   for inlet in wet {
     for first in moves(inlet, down) {
       for ahead in moves(first, down) {
-        is_downward = height(ahead, down) < height(first, down)
+        toward = Side.all.first_where(side => next_toward(first, side) == ahead)
+          else panic("a move has a direction")
         for cubes in rows_from(hidden, first, ahead) {
           // A single cube points the way that it comes out.
           outlets: List<Point> = if cubes.size == 1 {
@@ -145,7 +146,7 @@ pub fn Shape.draining_cuts(self, down: Side) -> List<Cut> {
           }
 
           if outlets.any(outlet => not @cubes.has(outlet) and not wet.has(outlet)) {
-            cuts.push(Cut { inlet, cubes, is_downward })
+            cuts.push(Cut { inlet, cubes, toward })
           }
         }
       }
@@ -168,9 +169,12 @@ fn moves(point: Point, down: Side) -> List<Point> {
   neighbors(point).filter(next => height(next, down) <= height(point, down))
 }
 
-// The lowest cut should be made first, then the shortest, and then one that points down.
-pub fn Cut.priority(self, down: Side) -> (Int, Int, Bool) {
-  (height(@inlet, down), @cubes.size, not @is_downward)
+// The lowest cut should be made first, then the shortest, and then one that points down. Ties go to
+// the earliest in the file, and then to the table's earliest direction.
+pub fn Cut.priority(self, down: Side) -> List<Int> {
+  first = @cubes[0]
+  preferences: List<Int> = [height(@inlet, down), @cubes.size, Int(@toward != down)]
+  preferences + [first.layer, first.row, first.column, Int(@toward)]
 }
 
 // A row of cubes, the side that it points to, and its rank among vents, where the least is best.

@@ -139,8 +139,7 @@ fn check_plan(model: Model, down: Side, max_length: Int?, is_wide: Bool = false)
   var shape = plain.shape_of(model)
   for hole in plan(model, down, max_length, is_wide: is_wide) {
     cuts = shape.draining_cuts(down)
-    matches =
-      cuts.filter(cut => cut.cubes == hole.row() and cut.is_downward == (hole.toward == down))
+    matches = cuts.filter(cut => cut.cubes == hole.row() and cut.toward == hole.toward)
     made = matches.min_by(cut => cut.priority(down)) else panic("the hole drains nothing")
     expect is_allowed(shape, made, max_length)
     for better in cuts.filter(cut => cut.priority(down) < made.priority(down)) {
