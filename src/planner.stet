@@ -4,9 +4,10 @@
 // that flows down to it, and gives the pockets beside and above it somewhere to drain to. Within a
 // level, it takes the shortest hole from a trapped cell to one that drains, again and again.
 //
-// A hole starts at each hidden cube that trapped liquid would flow into, and grows by one cube in
-// each of its turns, until it breaks out or another hole has drained that liquid. Any
-// widening comes after it's chosen.
+// A hole starts at each hidden cube that trapped liquid would flow into, and grows until it breaks
+// out. Only then does it wait for its turn, and if it isn't safe, it grows on. Nothing is started
+// above the level that the planner has got to, since most of that liquid will have drained by then.
+// Any widening comes after a hole is chosen.
 import ./cell_set { CellSet }
 import ./drainage
 import ./geometry { Point, Side, share_a_face }
@@ -28,9 +29,10 @@ type Planner {
   max_length: Int?,
   is_wide: Bool,
   candidates: Heap<Candidate> = Heap(),
-  // The first cube and the direction of each hole that has grown through a cube. They start again
-  // if a cell beside it drains.
-  watching: Map<Point, List<(Point, Side)>> = Map(),
+  // The cubes from which holes have started, and for each side, the later cubes that a hole toward
+  // it has gone on from. They lead back to the holes that have to start again when a cell drains.
+  started: CellSet,
+  grown_through: List<CellSet>,
   chosen: List<Hole> = [],
   vent_finder: VentFinder? = none,
 }
@@ -42,8 +44,9 @@ type Planner {
   claim all_run_dry(@model, @down, @chosen)
   claim drainage.holds_the_trapped_cells(@trapped, @model, @down)
 
-// A narrow drain hole. It doesn't hold a Hole, whose list would slow the heap down.
-// `level` is the height of the lowest trapped cell that flowed into the hole when it was offered.
+// A narrow drain hole that has broken out. It doesn't hold a Hole, whose list would slow the heap
+// down. `level` is the height of the lowest trapped cell that flowed into the hole when it was
+// offered.
 data Candidate { first: Point, toward: Side, length: Int, level: Int }
 
 fn Candidate.hole(self) -> Hole { Hole { first: @first, toward: @toward, length: @length } }
@@ -104,6 +107,8 @@ fn drained_without_vents(model: Model, down: Side, max_length: Int?, is_wide: Bo
     down,
     max_length,
     is_wide,
+    started: CellSet(model.bounds()),
+    grown_through: Side.all.map(_ => CellSet(model.bounds())),
   }
 
   planner.add_drain_holes()
@@ -172,37 +177,44 @@ fn Planner.run_round(edit self) {
   claim adds_drain_holes(@chosen, old @chosen)
   claim if @chosen.size == old @chosen.size { has_no_hole_left(@model, @down, @max_length) }
 
-  @offer_every_wall()
+  down = @down
+  var walls = @wet_walls()
+  walls.sort_by_int(cube => cube.height(down))
+  for done, first in walls {
+    invariant adds_drain_holes(@chosen, old @chosen)
+    invariant if @chosen.size == old @chosen.size {
+      identical(@model, old @model) and every needed: Hole {
+        if is_needed(@model, @down, @max_length, needed) and walls[..done].has(needed.first) {
+          will_try(@candidates.items(), needed, @down)
+        }
+      }
+    }
+
+    // No hole from this wall or a later one could come before these.
+    @take_turns(below: first.height(down))
+    @started.add(first)
+    @offer_from(first)
+  }
+
   @take_turns()
   proof if @chosen.size == old @chosen.size { none_left_if_none_needed(@model, @down, @max_length) }
 }
 
-fn Planner.take_turns(edit self) {
+// Gives the candidates their turns, or only those that are below a level.
+fn Planner.take_turns(edit self, below: Int? = none) {
   claim adds_drain_holes(@chosen, old @chosen)
-  claim if (old self).will_try_all() and @chosen.size == old @chosen.size {
-    every hole: Hole { not is_needed(@model, @down, @max_length, hole) }
-  }
+  claim if below is none { @candidates.is_empty() }
+  claim if @chosen.size == old @chosen.size { @has_lost_no_hole(old self) }
 
   down = @down
-  while @candidates.pop((a, b) => comes_before(a, b, down)) is some(candidate) {
-    invariant if (old self).will_try_all() and @chosen.size == old @chosen.size { @will_try_all() }
+  while @candidates.peek() is some(next) {
+    invariant adds_drain_holes(@chosen, old @chosen)
+    invariant if @chosen.size == old @chosen.size { @has_lost_no_hole(old self) }
 
+    if below is some(level) and next.level >= level { return }
+    candidate =
+      @candidates.pop((a, b) => comes_before(a, b, down)) else panic("the heap isn't empty")
     @take_turn(candidate)
-  }
-}
-
-fn Planner.offer_every_wall(edit self) {
-  claim @only_offered(old self) and @will_try_all()
-
-  walls = @wet_walls()
-  for done, first in walls {
-    invariant every needed: Hole {
-      if is_needed(@model, @down, @max_length, needed) and walls[..done].has(needed.first) {
-        will_try(@candidates.items(), needed, @down)
-      }
-    }
-
-    @offer_from(first)
   }
 }
 
@@ -214,6 +226,7 @@ fn Planner.offer_from(edit self, first: Point) {
     }
   }
 
+  if @inlet_level(first) is none { return }
   @offer_alone(first)
   for done, toward in Side.all {
     invariant every needed: Hole {
@@ -273,6 +286,7 @@ fn Planner.offer_alone(edit self, cube: Point) {
   if @way_out(cube) is some(toward) { @offer(Hole { first: cube, toward, length: 1 }) }
 }
 
+// Grows the hole until it breaks out, and then has it wait for its turn.
 fn Planner.offer(edit self, hole: Hole) {
   claim @only_offered(old self)
   claim every needed: Hole {
@@ -281,13 +295,36 @@ fn Planner.offer(edit self, hole: Hole) {
     }
   }
 
-  if hole.length > (@max_length else hole.length) or @model.at(hole.last()) is not :hidden {
-    return
+  level = @inlet_level(hole.first) else return
+  var grown = hole
+  loop {
+    invariant @only_offered(old self)
+    invariant grown == Hole { ..hole, length: grown.length }
+    invariant every needed: Hole {
+      if is_needed(@model, @down, @max_length, needed) and grows_into(hole, needed, @down) {
+        grows_into(grown, needed, @down)
+      }
+    }
+
+    last = grown.last()
+    if grown.length > (@max_length else grown.length) or @model.at(last) is not :hidden { return }
+
+    // Most cubes touch no empty cell, which is quicker to test.
+    if not last.neighbors().all(next => @model.cubes.has(next)) {
+      if @could_start_later(grown, level) {
+        proof nothing_longer_is_needed(@model, @down, @max_length, grown)
+        return
+      }
+
+      if @way_out(last) is not none { break }
+    }
+
+    @grown_through[Int(hole.toward)].add(last)
+    grown.length += 1
   }
 
-  level = @inlet_level(hole.first) else return
   down = @down
-  candidate = Candidate { first: hole.first, toward: hole.toward, length: hole.length, level }
+  candidate = Candidate { first: hole.first, toward: hole.toward, length: grown.length, level }
   @candidates.push(candidate, (a, b) => comes_before(a, b, down))
 }
 
@@ -311,23 +348,13 @@ fn Planner.take_turn(edit self, candidate: Candidate) {
     return
   }
 
-  if hole.length > 1 { @watch(hole) }
-  if @could_start_later(hole, candidate.level) {
-    proof nothing_longer_is_needed(@model, @down, @max_length, hole)
-    return
-  }
-
   if @would_drain(hole) and is_safe(@model, hole) {
     @choose(hole)
   } else {
     proof same_cubes_are_refused(@model, @down, @max_length, hole)
-    if hole.length != 1 { @offer(Hole { ..hole, length: hole.length + 1 }) }
-  }
-}
-
-fn Planner.watch(edit self, hole: Hole) {
-  for cube in [hole.first, hole.last()] {
-    @watching.get_or_insert(cube, []).push_unique((hole.first, hole.toward))
+    if hole.length == 1 { return }
+    @grown_through[Int(hole.toward)].add(hole.last())
+    @offer(Hole { ..hole, length: hole.length + 1 })
   }
 }
 
@@ -453,12 +480,20 @@ fn cut_out(edit model: Model, down: Side, narrow: Hole, is_wide: Bool) -> Hole {
   wide
 }
 
+// Starts again each hole that has grown as far as this cube.
 fn Planner.reconsider(edit self, cube: Point) {
   claim @only_offered(old self)
 
-  @offer_alone(cube)
-  if @watching.swap_remove(cube) is some(waiting) {
-    for (first, toward) in waiting { @offer(Hole { first, toward, length: 2 }) }
+  if @started.has(cube) { @offer_from(cube) }
+  for toward in Side.all {
+    if toward == @down.opposite() { continue }
+    var first = cube.step(toward, -1)
+    loop {
+      if @started.has(first) { @offer(Hole { first, toward, length: 2 }) }
+      if not @grown_through[Int(toward)].has(first) { break }
+      @grown_through[Int(toward)].remove(first)
+      first = first.step(toward, -1)
+    }
   }
 }
 

@@ -176,7 +176,7 @@ proof fn same_in_any_copy(
 
 // Nothing has changed, except that there may be more holes to try.
 spec fn Planner.only_offered(self, earlier: Planner) -> Bool {
-  identical(self, Planner { ..earlier, candidates: @candidates, watching: @watching })
+  identical(self, Planner { ..earlier, candidates: @candidates, grown_through: @grown_through })
     and every candidate in earlier.candidates.items() { @candidates.items().has(candidate) }
 }
 
@@ -204,9 +204,11 @@ spec fn will_try(candidates: [Candidate], hole: Hole, down: Side) -> Bool {
   any candidate in candidates { grows_into(candidate.hole(), hole, down) }
 }
 
-spec fn Planner.will_try_all(self) -> Bool {
-  every needed: Hole {
-    if is_needed(@model, @down, @max_length, needed) {
+// The model is the same, and each needed hole that was going to be tried still is.
+spec fn Planner.has_lost_no_hole(self, earlier: Planner) -> Bool {
+  identical(@model, earlier.model) and every needed: Hole {
+    if is_needed(@model, @down, @max_length, needed)
+        and will_try(earlier.candidates.items(), needed, @down) {
       will_try(@candidates.items(), needed, @down)
     }
   }
