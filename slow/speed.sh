@@ -53,4 +53,9 @@ check 'Gyroid infill'
 draw '!d ? (z ? "V" : "#") : (x > 2 && x < 197 && y > 2 && y < 197 && z < 197) ? "#" : "."'
 check 'One chamber round a core'
 
+draw 'd != 1 || (x == 99 && y == 99) ? "#" : "."'
+measure
+usual=$seconds
+check 'Thin shell round a core, with --vents' --vents
+
 exit "${failed:-0}"
