@@ -1,7 +1,8 @@
+import sim
 import ./drainage
 import ./plain { Shape }
 import ./planner { plan }
-import ./samples { ShortLimit, at, draw, random_hollow_model, random_model }
+import ./samples { Filling, ShortLimit, at, draw, filled_box, random_hollow_model, random_model }
 
 // Returns the vents of the plan with the bottom down, as their first cubes, directions and lengths.
 fn vents_in(lines: [Str], max_length: Int? = none) -> List<(Point, Side, Int)> {
@@ -147,5 +148,14 @@ test "the same holds for wide holes in many models, with each side down" {
   down = each(Side.all)
   for seed in 0..10 {
     check_plan(random_hollow_model(u64(seed)), down, none, is_wide: true)
+  }
+}
+
+// That's three times what planner.tests allows without vents, and it notices repeated work too.
+test "planning with vents asks for at most 375 bytes a cell, whatever is inside the model" {
+  model = filled_box(each(Filling.all), u64(each(0..6)))
+  for down in [Side.bottom, Side.top, Side.left] {
+    expect sim.bytes_allocated(() => { _ = plan(model, down, none, with_vents: true) })
+      <= 375 * model.bounds().volume()
   }
 }
