@@ -228,7 +228,8 @@ fn CellSet.move_to(edit self, edit reached: List<Point>, point: Point) {
   }
 }
 
-fn index_of(bounds: Bounds, point: Point) -> Int {
+// Returns the position of a cell among all those of the box, in the order of the model's file.
+pub fn index_of(bounds: Bounds, point: Point) -> Int {
   proved require bounds.has(point)
   claim 0 <= result < bounds.columns * bounds.rows * bounds.layers
   claim point_at(bounds, result) == point
