@@ -319,6 +319,11 @@ fn Planner.offer(edit self, hole: Hole) {
       if @way_out(last) is not none { break }
     }
 
+    prove not leads_out(@model, @down, last)
+    prove every needed: Hole {
+      if needed.length == grown.length and grows_into(grown, needed, @down) { needed.ends_at(last) }
+    }
+
     @grown_through[Int(hole.toward)].add(last)
     grown.length += 1
   }
