@@ -48,6 +48,8 @@ pub fn widen(edit model: Model, down: Side, hole: Hole) -> List<Point> {
 
 // Returns how many of these cubes are where widening the hole would cut.
 pub fn count_beside(cubes: CellSet, down: Side, hole: Hole) -> Int {
+  claim (result > 0) == any cube: Point { cubes.has(cube) and is_alongside(hole, down, cube) }
+
   cells_beside(hole, down).count(cell => cubes.has(cell))
 }
 
