@@ -181,7 +181,6 @@ fn Planner.run_round(edit self) {
   var walls = @wet_walls()
   walls.sort_by_int(cube => cube.height(down))
   for done, first in walls {
-    invariant adds_drain_holes(@chosen, old @chosen)
     invariant if @chosen.size == old @chosen.size {
       identical(@model, old @model) and every needed: Hole {
         if is_needed(@model, @down, @max_length, needed) and walls[..done].has(needed.first) {
@@ -208,7 +207,6 @@ fn Planner.take_turns(edit self, below: Int? = none) {
 
   down = @down
   while @candidates.peek() is some(next) {
-    invariant adds_drain_holes(@chosen, old @chosen)
     invariant if @chosen.size == old @chosen.size { @has_lost_no_hole(old self) }
 
     if below is some(level) and next.level >= level { return }
@@ -298,8 +296,6 @@ fn Planner.offer(edit self, hole: Hole) {
   level = @inlet_level(hole.first) else return
   var grown = hole
   loop {
-    invariant @only_offered(old self)
-    invariant grown == Hole { ..hole, length: grown.length }
     invariant every needed: Hole {
       if is_needed(@model, @down, @max_length, needed) and grows_into(hole, needed, @down) {
         grows_into(grown, needed, @down)

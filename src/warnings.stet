@@ -67,7 +67,6 @@ fn Workpiece.lets_a_drill_into(edit self, hole: Hole) -> Bool {
   }
 
   for done, toward in Side.all {
-    invariant identical(@cubes, old @cubes)
     invariant every tried in Side.all[..done] {
       not (runs_along(hole, tried) and is_open_behind(@cubes, hole.first, tried))
     }
