@@ -4,10 +4,10 @@
 // that flows down to it, and gives the pockets beside and above it somewhere to drain to. Within a
 // level, it takes the shortest hole from a trapped cell to one that drains, again and again.
 //
-// A hole starts at each hidden cube that trapped liquid would flow into, and grows until it breaks
-// out. Only then does it wait for its turn, and if it isn't safe, it grows on. Nothing is started
-// above the level that the planner has got to, since most of that liquid will have drained by then.
-// Any widening comes after a hole is chosen.
+// A hole starts at each hidden cube that trapped liquid would flow into, and grows by many cubes in
+// each of its turns, until it breaks out safely or another hole has drained that liquid. None
+// starts above the level that the planner has got to, since most of that liquid will have drained
+// by then. Any widening comes after a hole is chosen.
 import ./cell_set { CellSet }
 import ./drainage
 import ./geometry { Point, Side, share_a_face }
@@ -44,9 +44,8 @@ type Planner {
   claim all_run_dry(@model, @down, @chosen)
   claim drainage.holds_the_trapped_cells(@trapped, @model, @down)
 
-// A narrow drain hole that has broken out. It doesn't hold a Hole, whose list would slow the heap
-// down. `level` is the height of the lowest trapped cell that flowed into the hole when it was
-// offered.
+// A narrow drain hole. It doesn't hold a Hole, whose list would slow the heap down.
+// `level` is the height of the lowest trapped cell that flowed into the hole when it was offered.
 data Candidate { first: Point, toward: Side, length: Int, level: Int }
 
 fn Candidate.hole(self) -> Hole { Hole { first: @first, toward: @toward, length: @length } }
@@ -284,7 +283,11 @@ fn Planner.offer_alone(edit self, cube: Point) {
   if @way_out(cube) is some(toward) { @offer(Hole { first: cube, toward, length: 1 }) }
 }
 
-// Grows the hole until it breaks out, and then has it wait for its turn.
+// A hole waits for its turn once it's this many times as long as at its last, so that starting a
+// long one again costs little while shorter ones keep winning.
+const max_growth = 16
+
+// Grows the hole until it breaks out or has grown enough, and then has it wait for its turn.
 fn Planner.offer(edit self, hole: Hole) {
   claim @only_offered(old self)
   claim every needed: Hole {
@@ -315,6 +318,7 @@ fn Planner.offer(edit self, hole: Hole) {
       if @way_out(last) is not none { break }
     }
 
+    if grown.length >= hole.length * max_growth { break }
     prove not leads_out(@model, @down, last)
     prove every needed: Hole {
       if needed.length == grown.length and grows_into(grown, needed, @down) { needed.ends_at(last) }

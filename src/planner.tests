@@ -196,6 +196,22 @@ test "the order holds where a growing hole meets other resin, or another hole" {
   check_plan(random_model(74251), :bottom, none)
 }
 
+test "a hole that takes several turns to grow ends at the nearest hole that's made beside it" {
+  // A hidden spine leads from the chamber at the right, past the holes of two others.
+  length = each(30..36)
+  (skin, spine) = ("V".repeat(length), "#".repeat(length))
+  wall = "VVVV{skin}VV"
+  model = draw([
+    "{wall} {wall} {wall}",
+    "{wall} V.V.{skin}VV {wall}",
+    "V#V#{skin}VV V#V#{skin}VV {wall}",
+    "{wall} V###{spine}.V {wall}",
+    "{wall} {wall} {wall}",
+  ])
+  expect plan(model, :bottom, none).map(hole => (hole.first, hole.length))
+    == [(at(1, 2, 1), 2), (at(3, 2, 1), 2), (at(length + 3, 3, 1), length + 1)]
+}
+
 test "a wide hole may drain another pocket, which then needs no hole of its own" {
   model = draw(["VVVV VVVV VVVV VVVV", "VVVV V.## VV#V VV.V", "VVVV VVVV VVVV VVVV"])
   expect plan(model, :bottom, none).size == 2
