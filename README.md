@@ -192,12 +192,16 @@ Proved, for every model, orientation and limit on length, with or without `--ven
   strength.
 - Each drain hole, before any widening, is a straight row, sideways or downward, that's no longer
   than the limit. With the earlier holes made, it leads from trapped resin to a place that drains.
-  It may be in an inner wall that no drill can reach.
+- A hole or vent is found to be out of a drill's reach exactly when, with the earlier ones made and
+  widened, no clear straight line leads along its row to the outside.
 - Resin is only left where no one further drain hole could safely let it out. A channel with a bend,
   or a different plan, might still do so.
 - With `--wide`, a drain hole's further cubes are all along its sides, and none is underneath it. A
   cube along its sides stays only if it's visible, or if cutting it too would split a piece or
   remove the last of it. No vent is widened, and without `--wide` no hole is.
+- With `--wide`, a drain hole is found to be still narrow exactly when, once it's widened, a cube is
+  left along its sides, other than underneath it. No vent is, and without `--wide` no hole is. How
+  many cubes are left is only tested.
 - No resin stays in a hole, widened or not, or in a vent.
 - Each vent is a straight row that's no longer than the limit, and resin can run out of it as soon
   as it's cut. Without `--vents`, the plan has no vent.
@@ -208,9 +212,9 @@ Proved, for every model, orientation and limit on length, with or without `--ven
   fewest holes, the fewest cubes cut, the least resin before drilling, and then the earlier row of
   the table.
 
-The proofs begin with the model as it was read, and end with the plans before they're put into
-words. They cover the runs that finish: that the program always ends, and never crashes, is only
-tested.
+The proofs begin with the model as it was read, and end with the plans and their warnings before
+they're put into words. They cover the runs that finish: that the program always ends, and never
+crashes, is only tested.
 
 As a second guard, every run checks before it prints that only hidden cubes are cut, and that no
 piece is split or gone. That check's way of counting the pieces is only tested.
@@ -226,23 +230,36 @@ Only tested, with examples and against a slow, plain version on random models, w
 - Choosing the vents: where each starts and ends, what it touches, their order, their turns with the
   drain holes, and that a chamber is only left unvented where no vent is allowed.
 - Telling chambers from cups, each one's volume and lowest cell, and that none is listed twice.
-- The report: its table, its figures and places, "downward", "sideways" and "vent", the reasons
-  that it gives for resin that's left, and the slices.
+- The report: its table, its figures and places, "downward", "sideways" and "vent", that each
+  warning is on its hole's line, the reasons that it gives for resin that's left, and the slices.
 
 The options and exit codes are tested with examples.
 
 ## Speed
-A hollow model of 200 cubes a side takes 10 to 25 seconds, and up to 650 MB. Time grows faster than
-size where many holes would cut a part loose. A brush of 5,000 rods that meet only at their edges,
-100 cubes long, takes about 20 seconds, and one of 9,800 rods, 140 cubes long, about 90. A chain of
-500 hollow beads that any hole would break takes about 3 seconds, and twice as many take four times
-as long.
+These models are 200 cubes a side. Times on one machine vary by up to about twice from run to run.
 
-With `--vents`, hollow boxes, foams, brushes and random models take up to about 2.5 times as long.
-The exception is a long chain of beads that drain easily, but whose best vents would each break it.
-That's quick without vents, while with them 400 beads take about a second, and twice as many take
-four times as long.
+| Model | Seconds | With `--vents` | MB |
+|-|-|-|-|
+| Empty box | 7 | 11 | 590 |
+| Block with 1% bubbles, and a visible skin | 9 | 11 | 710 |
+| The same with a hidden skin, so that 80,000 bubbles get holes | 14 | 39 | 770 |
+| Nested boxes | 11 | 34 | 590 |
+| Box with ribs | 17 | 34 | 550 |
+| Gyroid infill | 10 | 33 | 560 |
+| One chamber round a core | 3 | 6 | 650 |
+| Thin shell round a core that's held by a rod | 3 | 7 | 650 |
 
-With `--wide`, those boxes, foams, brushes and random models take up to about twice as long. The
-exception is again a chain of beads, where widening each hole would break it: 400 beads take about
-half a second, and twice as many take four times as long.
+The memory is the greater of the two runs'. `--wide` adds up to about a third to the time, and
+100 MB. `stet build && slow/speed.sh` compares most of these with the empty box, and the gate's tests
+check how much memory planning asks for in small ones.
+
+These shapes are still slow:
+- **Hundreds of thousands of holes.** At 200 cubes a side, a foam of a million bubbles takes about
+  40 seconds and 1.2 GB, and a block that's a fifth gaps about 50 seconds and 930 MB.
+- **Many holes that would cut a part loose.** A brush of 5,000 rods that meet only at their edges,
+  100 cubes long, takes about 4 seconds, and one of 9,800 rods, 140 cubes long, about 13.
+- **Chains of hollow beads.** If any hole would break the chain, 500 beads take about a second. If
+  only their best vents would, or widening their holes, 400 take about half a second with that
+  option. In each case, twice as many take four times as long.
+- **A very long hidden bar with holes all along it,** and resin at its end that can't use them.
+  One of 40,000 cubes beside 20,000 holes takes about 12 seconds, and twice that four times as long.

@@ -120,3 +120,7 @@ first review, and numbered on from its list. Those written out are run with `--d
     last layer is read as a cup, and without `--down` "traps no resin, and needs no holes". So does
     any part of its first layer that ends with a row. Only the size in the first line shows it, as
     the format has no mark for its end.
+
+## Since these reviews
+Both bugs of speed are fixed. The file of case 1 is now refused, and the report warns of cases 2
+and 4. The owner has settled the other cases as they stand.
