@@ -10,7 +10,7 @@ Build it with `stet build`, which writes tmp/main, and run it:
 
 - `--down SIDE` gives the plan for that side down, in place of the best one. The sides are bottom,
   top, left, right, front and back.
-- `--max-length CUBES` allows no longer hole or vent.
+- `--max-length CUBES` allows no longer hole or vent. Without it, they may have any length.
 - `--vents` also plans [vents](#vents), which let air into the chambers that drain.
 - `--wide` [widens](#wide-holes) each drain hole, for thick resin.
 - `-` in place of the file reads standard input.
@@ -84,10 +84,12 @@ This is the report on [examples/knob.txt](examples/knob.txt):
 
 Volumes are in cells. A *sealed chamber* has no opening, and a *cup* has only ways out that lead
 upward. The best orientation leaves the least resin after drilling, and then needs the fewest holes.
-Places and slices always follow the file, counting from 1, whichever side is down.
+Places and slices always follow the file, counting from 1, whichever side is down. The slices leave
+out the layers that have no resin, no hole and no vent.
 
 ## Holes that no drill reaches
-A hole or vent may be in an inner wall. Its line then says so:
+Holes and the best side are chosen without regard to a drill, so a hole or vent may be in an inner
+wall. Its line then says so:
 
     2. Cut 1 cube from layer 2, row 2, column 3, toward the left (sideways). No drill reaches it: cut it before printing.
 
@@ -223,7 +225,7 @@ Only tested, with examples and against a slow, plain version on random models, w
 - Reading the file: which drawings are refused, and where each cube and its visible mark land.
 - The order of the drain holes: the one that drains the lowest resin comes first, then the shortest,
   and then one that points down. No shorter part of a hole would safely drain as much. They're
-  chosen one at a time, so another plan may need fewer.
+  chosen one at a time and never taken back, so another plan may need fewer.
 - Which way a hole of one cube points, which decides the sides on which it's widened.
 - That widening takes all the hidden cubes along a hole's sides if they can safely go together, and
   otherwise which of them stay.
