@@ -5,7 +5,7 @@ import ./samples
 // It has a thick hidden floor, a hidden cube in its upper wall, and no lid.
 const jar = "VVV\nV#V\nVVV\n\nVVV\nV#V\nVVV\n\nVVV\nV.V\nVVV\n\nVVV\nV.#\nVVV\n"
 
-fn with_tool(scene: fn()) {
+pub fn with_tool(scene: fn()) {
   scenarios.run(main, autostart: false, files: [("bar", "#V.\n"), ("jar", jar)], scene)
 }
 
@@ -25,6 +25,8 @@ test "a mistake in the model exits with 1, and says where it is" with scenarios 
       ("#\r#", "line 1, column 2: lines have to end with LF or CR LF, and not CR alone"),
       ("##\n#", "line 2: this row has 1 cell, but the first has 2"),
       ("#\n\n#\n#", "line 3: this layer has 2 rows, but the first has 1"),
+      ("###\n#v#\n###\n", "line 2, column 2: expected #, V or ."),
+      ("##\n##\n\n##\n", "line 4: this layer has 1 row, but the first has 2"),
     ] {
       expect run_command("-", input: input)
         == CommandResult { exit_code: 1, stderr: "drain: {message}\n" }
@@ -112,6 +114,14 @@ test "a wrong command line exits with 2" with scenarios {
       refusal = run_command(arguments)
       expect refusal.exit_code == 2 and refusal.stdout == "" and refusal.stderr != ""
     }
+  })
+}
+
+test "a limit of no cubes is refused, with the reason" with scenarios {
+  with_tool(() => {
+    refusal = run_command("bar --max-length 0")
+    expect refusal.exit_code == 2 and refusal.stdout == ""
+    expect refusal.stderr.contains("must be at least 1")
   })
 }
 
