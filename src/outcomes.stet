@@ -8,6 +8,7 @@ import ./joints
 import ./model { Model }
 import ./planner
 import ./pockets { Pocket }
+import ./rules
 
 // A model, and the liquid that stays in it.
 pub type Survey {
@@ -48,9 +49,9 @@ pub type Outcome {
   }
   // No hole splits the model, or removes a piece of it whole.
   claim holes.keep_it_whole(@before.model, @holes)
-  claim @with_vents or (planner.has_no_vent(@holes) and @unvented.is_empty())
+  claim @with_vents or (rules.has_no_vent(@holes) and @unvented.is_empty())
   // No resin stays in a hole, however wide, or in a vent.
-  claim planner.all_run_dry(@after.model, @down, @holes)
+  claim rules.all_run_dry(@after.model, @down, @holes)
   // Each cell that the holes drain is open to the air with the drain holes plugged, unless its
   // chamber is listed as unvented.
   claim if @with_vents {
@@ -82,9 +83,9 @@ pub fn Outcome.new(
 ) -> Outcome {
   claim result.down == down and result.before.model == model and result.with_vents == with_vents
   claim result.holes == planner.plan(model, down, max_length, with_vents, is_wide)
-  claim planner.are_allowed(model, down, max_length, result.holes)
-  claim planner.have_their_widths(model, down, is_wide, result.holes)
-  claim planner.has_no_hole_left(result.after.model, down, max_length)
+  claim rules.are_allowed(model, down, max_length, result.holes)
+  claim rules.have_their_widths(model, down, is_wide, result.holes)
+  claim rules.has_no_hole_left(result.after.model, down, max_length)
 
   planned = planner.plan(model, down, max_length, with_vents, is_wide)
 
@@ -126,7 +127,7 @@ pub proof fn vents_leave_no_more_resin(model: Model, down: Side, max_length: Int
 // The further holes hold no resin themselves, and all that drained without them still does.
 proof fn more_holes_leave_no_more(fewer: Outcome, more: Outcome) {
   require fewer.down == more.down, fewer.before.model == more.before.model
-  require planner.starts_with(more.holes, fewer.holes)
+  require rules.starts_with(more.holes, fewer.holes)
   claim more.after.trapped.points().size() <= fewer.after.trapped.points().size()
 
   spec further = fewer.after.model.cubes.points().filter(cube => holes.is_cut(more.holes, cube))
@@ -156,9 +157,9 @@ pub fn compare(
   }
 
   claim every outcome in result {
-    planner.are_allowed(model, outcome.down, max_length, outcome.holes)
-      and planner.have_their_widths(model, outcome.down, is_wide, outcome.holes)
-      and planner.has_no_hole_left(outcome.after.model, outcome.down, max_length)
+    rules.are_allowed(model, outcome.down, max_length, outcome.holes)
+      and rules.have_their_widths(model, outcome.down, is_wide, outcome.holes)
+      and rules.has_no_hole_left(outcome.after.model, outcome.down, max_length)
   }
 
   claim every outcome in result {

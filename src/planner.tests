@@ -141,9 +141,9 @@ fn check_plan(model: Model, down: Side, max_length: Int?, is_wide: Bool = false)
     cuts = shape.draining_cuts(down)
     matches = cuts.filter(cut => cut.cubes == hole.row() and cut.toward == hole.toward)
     made = matches.min_by(cut => cut.priority(down)) else panic("the hole drains nothing")
-    expect is_allowed(shape, made, max_length)
+    expect may_cut(shape, made, max_length)
     for better in cuts.filter(cut => cut.priority(down) < made.priority(down)) {
-      expect not is_allowed(shape, better, max_length)
+      expect not may_cut(shape, better, max_length)
     }
 
     if hole.length == 1 { expect hole.toward == shape.way_out(hole.first, down) }
@@ -153,10 +153,10 @@ fn check_plan(model: Model, down: Side, max_length: Int?, is_wide: Bool = false)
     expect not shape.trapped(down).has(made.inlet)
   }
 
-  for cut in shape.draining_cuts(down) { expect not is_allowed(shape, cut, max_length) }
+  for cut in shape.draining_cuts(down) { expect not may_cut(shape, cut, max_length) }
 }
 
-fn is_allowed(shape: Shape, cut: Cut, max_length: Int?) -> Bool {
+fn may_cut(shape: Shape, cut: Cut, max_length: Int?) -> Bool {
   cut.cubes.size <= (max_length else cut.cubes.size) and shape.stays_whole(cut.cubes)
 }
 
