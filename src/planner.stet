@@ -9,7 +9,7 @@
 // starts above the level that the planner has got to, since most of that liquid will have drained
 // by then. Any widening comes after a hole is chosen.
 import ./cell_set { CellSet }
-import ./drainage
+import ./drafts { Draft }
 import ./geometry { Point, Side, share_a_face }
 import ./holes { Hole }
 import ./joints
@@ -25,29 +25,15 @@ import ./widening
 
 part planner_proofs
 
-// The model and its trapped cells are as the holes so far have left them.
 type Planner {
-  original: ProofOnly<Model>,
-  model: Model,
-  trapped: CellSet,
-  down: Side,
-  max_length: Int?,
-  is_wide: Bool,
+  draft: Draft,
   candidates: Heap<Candidate> = Heap(),
   // The cubes from which holes have started, and for each side, the later cubes that a hole toward
   // it has gone on from. They lead back to the holes that have to start again when a cell drains.
   started: CellSet,
   grown_through: List<CellSet>,
-  chosen: List<Hole> = [],
   vent_finder: VentFinder? = none,
 }
-  claim holes.can_be_cut(@original, @chosen)
-  claim holes.keep_it_whole(@original, @chosen)
-  claim holes.is_drilled(@model, @original, @chosen)
-  claim are_allowed(@original, @down, @max_length, @chosen)
-  claim have_their_widths(@original, @down, @is_wide, @chosen)
-  claim all_run_dry(@model, @down, @chosen)
-  claim drainage.holds_the_trapped_cells(@trapped, @model, @down)
 
 // A narrow drain hole. It doesn't hold a Hole, whose list would slow the heap down.
 // `level` is the height of the lowest trapped cell that flowed into the hole when it was offered.
@@ -84,33 +70,28 @@ pub fn plan(
   }
 
   // Asking for vents only adds to the plan.
-  claim starts_with(result, drained_without_vents(model, down, max_length, is_wide).chosen)
+  claim starts_with(result, drained_without_vents(model, down, max_length, is_wide).draft.chosen)
   claim if not with_vents {
-    result == drained_without_vents(model, down, max_length, is_wide).chosen and has_no_vent(result)
+    result == drained_without_vents(model, down, max_length, is_wide).draft.chosen
+      and has_no_vent(result)
   }
 
   var planner = drained_without_vents(model, down, max_length, is_wide)
   if with_vents { planner.let_air_in(model) }
 
-  proof same_in_any_copy(model, down, max_length, planner.chosen, planner.model)
-  planner.chosen
+  proof same_in_any_copy(model, down, max_length, planner.draft.chosen, planner.draft.model)
+  planner.draft.chosen
 }
 
 fn drained_without_vents(model: Model, down: Side, max_length: Int?, is_wide: Bool) -> Planner {
-  claim identical(result.original, model)
-    and result.down == down
-    and result.max_length == max_length
-    and result.is_wide == is_wide
-  claim has_no_hole_left(result.model, down, max_length) and has_no_vent(result.chosen)
+  claim identical(result.draft.original, model)
+    and result.draft.down == down
+    and result.draft.max_length == max_length
+    and result.draft.is_wide == is_wide
+  claim has_no_hole_left(result.draft.model, down, max_length) and has_no_vent(result.draft.chosen)
 
-  proof whole_at_first(model)
   var planner = Planner {
-    original: proof_only(model),
-    model,
-    trapped: drainage.trapped_cells(model, down),
-    down,
-    max_length,
-    is_wide,
+    draft: Draft(model, down, max_length, is_wide),
     started: CellSet(model.bounds()),
     grown_through: Side.all.map(_ => CellSet(model.bounds())),
   }
@@ -121,11 +102,11 @@ fn drained_without_vents(model: Model, down: Side, max_length: Int?, is_wide: Bo
 
 // Adds vents, then the drain holes that they make possible, and so on until nothing is added.
 fn Planner.let_air_in(edit self, undrilled: Model) {
-  proved require has_no_hole_left(@model, @down, @max_length)
-  claim has_no_hole_left(@model, @down, @max_length)
-  claim starts_with(@chosen, old @chosen)
+  proved require has_no_hole_left(@draft.model, @draft.down, @draft.max_length)
+  claim has_no_hole_left(@draft.model, @draft.down, @draft.max_length)
+  claim starts_with(@draft.chosen, old @draft.chosen)
 
-  @vent_finder = VentFinder(undrilled, @trapped, @down, @max_length)
+  @vent_finder = VentFinder(undrilled, @draft.trapped, @draft.down, @draft.max_length)
   while @add_vents() {
     // Each vent has offered the holes beside it, so there's no need to look at every wall each
     // time.
@@ -141,54 +122,44 @@ fn Planner.let_air_in(edit self, undrilled: Model) {
 
 // Returns whether it added any.
 fn Planner.add_vents(edit self) -> Bool {
-  claim starts_with(@chosen, old @chosen)
-  claim result or identical(@model, old @model)
+  claim starts_with(@draft.chosen, old @draft.chosen)
+  claim result or identical(@draft.model, old @draft.model)
 
-  count = @chosen.size
-  while edit @vent_finder is some(finder) and finder.propose(@model) is some(vent) {
-    if @would_run_dry(vent) and is_safe(@model, vent) { @choose(vent) }
+  count = @draft.chosen.size
+  while edit @vent_finder is some(finder) and finder.propose(@draft.model) is some(vent) {
+    if @draft.allows(vent) { @choose(vent) }
   }
 
-  @chosen.size > count
-}
-
-// Returns whether the vent is short enough, cuts only hidden cubes, and would hold no liquid.
-fn Planner.would_run_dry(self, vent: Hole) -> Bool {
-  claim result == is_dry_vent(@model, @down, @max_length, vent)
-
-  vent.is_vent
-    and vent.widening.is_empty()
-    and vent.length >= 1
-    and vent.length <= (@max_length else vent.length)
-    and ((vent.toward != @down and @way_out(vent.first) is not none)
-      or (vent.toward != @down.opposite() and @way_out(vent.last()) is not none))
-    and vent.row().all(cube => @model.at(cube) is :hidden)
+  @draft.chosen.size > count
 }
 
 fn Planner.add_drain_holes(edit self) {
-  claim has_no_hole_left(@model, @down, @max_length)
-  claim adds_drain_holes(@chosen, old @chosen)
+  claim has_no_hole_left(@draft.model, @draft.down, @draft.max_length)
+  claim adds_drain_holes(@draft.chosen, old @draft.chosen)
 
   // A round starts by looking at every wall, so one that adds nothing shows that no hole is left.
   loop {
-    count = @chosen.size
+    count = @draft.chosen.size
     @run_round()
-    if @chosen.size == count { return }
+    if @draft.chosen.size == count { return }
   }
 }
 
 fn Planner.run_round(edit self) {
-  claim adds_drain_holes(@chosen, old @chosen)
-  claim if @chosen.size == old @chosen.size { has_no_hole_left(@model, @down, @max_length) }
+  claim adds_drain_holes(@draft.chosen, old @draft.chosen)
+  claim if @draft.chosen.size == old @draft.chosen.size {
+    has_no_hole_left(@draft.model, @draft.down, @draft.max_length)
+  }
 
-  down = @down
-  var walls = @wet_walls()
+  down = @draft.down
+  var walls = @draft.wet_walls()
   walls.sort_by_int(cube => cube.height(down))
   for done, first in walls {
-    invariant if @chosen.size == old @chosen.size {
-      identical(@model, old @model) and every needed: Hole {
-        if is_needed(@model, @down, @max_length, needed) and walls[..done].has(needed.first) {
-          will_try(@candidates.items(), needed, @down)
+    invariant if @draft.chosen.size == old @draft.chosen.size {
+      identical(@draft.model, old @draft.model) and every needed: Hole {
+        if is_needed(@draft.model, @draft.down, @draft.max_length, needed)
+            and walls[..done].has(needed.first) {
+          will_try(@candidates.items(), needed, @draft.down)
         }
       }
     }
@@ -200,18 +171,20 @@ fn Planner.run_round(edit self) {
   }
 
   @take_turns()
-  proof if @chosen.size == old @chosen.size { none_left_if_none_needed(@model, @down, @max_length) }
+  proof if @draft.chosen.size == old @draft.chosen.size {
+    none_left_if_none_needed(@draft.model, @draft.down, @draft.max_length)
+  }
 }
 
 // Gives the candidates their turns, or only those that are below a level.
 fn Planner.take_turns(edit self, below: Int? = none) {
-  claim adds_drain_holes(@chosen, old @chosen)
+  claim adds_drain_holes(@draft.chosen, old @draft.chosen)
   claim if below is none { @candidates.is_empty() }
-  claim if @chosen.size == old @chosen.size { @has_lost_no_hole(old self) }
+  claim if @draft.chosen.size == old @draft.chosen.size { @has_lost_no_hole(old self) }
 
-  down = @down
+  down = @draft.down
   while @candidates.peek() is some(next) {
-    invariant if @chosen.size == old @chosen.size { @has_lost_no_hole(old self) }
+    invariant if @draft.chosen.size == old @draft.chosen.size { @has_lost_no_hole(old self) }
 
     if below is some(level) and next.level >= level { return }
     candidate =
@@ -223,69 +196,38 @@ fn Planner.take_turns(edit self, below: Int? = none) {
 fn Planner.offer_from(edit self, first: Point) {
   claim @only_offered(old self)
   claim every needed: Hole {
-    if is_needed(@model, @down, @max_length, needed) and needed.first == first {
-      will_try(@candidates.items(), needed, @down)
+    if is_needed(@draft.model, @draft.down, @draft.max_length, needed) and needed.first == first {
+      will_try(@candidates.items(), needed, @draft.down)
     }
   }
 
-  if @inlet_level(first) is none { return }
+  if @draft.inlet_level(first) is none { return }
   @offer_alone(first)
   for done, toward in Side.all {
     invariant every needed: Hole {
-      if is_needed(@model, @down, @max_length, needed)
+      if is_needed(@draft.model, @draft.down, @draft.max_length, needed)
           and needed.first == first
           and (needed.length == 1 or Side.all[..done].has(needed.toward)) {
-        will_try(@candidates.items(), needed, @down)
+        will_try(@candidates.items(), needed, @draft.down)
       }
     }
 
-    if toward != @down.opposite() { @offer(Hole { first, toward, length: 2 }) }
+    if toward != @draft.down.opposite() { @offer(Hole { first, toward, length: 2 }) }
   }
-}
-
-// Returns the hidden cubes that share a face with a trapped cell.
-fn Planner.wet_walls(self) -> List<Point> {
-  claim every cube: Point {
-    if @model.at(cube) is :hidden and is_fed(@model, @down, cube) { result.has(cube) }
-  }
-
-  inlets = @trapped.filter(cell => cell.neighbors().any(cube => @model.cubes.has(cube)))
-  var walls = CellSet(@model.bounds())
-  for done, inlet in inlets {
-    invariant every cube: Point {
-      if @model.at(cube) is :hidden and any cell in inlets[..done] { share_a_face(cell, cube) } {
-        walls.has(cube)
-      }
-    }
-
-    spec before = walls
-    neighbors = inlet.neighbors()
-    for at, cube in neighbors {
-      invariant every other: Point {
-        if before.has(other) or (@model.at(other) is :hidden and neighbors[..at].has(other)) {
-          walls.has(other)
-        }
-      }
-
-      if @model.at(cube) is :hidden { walls.add(cube) }
-    }
-  }
-
-  walls.filter(_ => true)
 }
 
 // Offers a hole of just this cube, which points the way that it comes out.
 fn Planner.offer_alone(edit self, cube: Point) {
   claim @only_offered(old self)
   claim every needed: Hole {
-    if is_needed(@model, @down, @max_length, needed)
+    if is_needed(@draft.model, @draft.down, @draft.max_length, needed)
         and needed.first == cube
         and needed.length == 1 {
-      will_try(@candidates.items(), needed, @down)
+      will_try(@candidates.items(), needed, @draft.down)
     }
   }
 
-  if @way_out(cube) is some(toward) { @offer(Hole { first: cube, toward, length: 1 }) }
+  if @draft.way_out(cube) is some(toward) { @offer(Hole { first: cube, toward, length: 1 }) }
 }
 
 // A hole waits for its turn once it's this many times as long as at its last, so that starting a
@@ -296,56 +238,63 @@ const max_growth = 16
 fn Planner.offer(edit self, hole: Hole) {
   claim @only_offered(old self)
   claim every needed: Hole {
-    if is_needed(@model, @down, @max_length, needed) and grows_into(hole, needed, @down) {
-      will_try(@candidates.items(), needed, @down)
+    if is_needed(@draft.model, @draft.down, @draft.max_length, needed)
+        and grows_into(hole, needed, @draft.down) {
+      will_try(@candidates.items(), needed, @draft.down)
     }
   }
 
-  level = @inlet_level(hole.first) else return
+  level = @draft.inlet_level(hole.first) else return
   var grown = hole
   loop {
     invariant every needed: Hole {
-      if is_needed(@model, @down, @max_length, needed) and grows_into(hole, needed, @down) {
-        grows_into(grown, needed, @down)
+      if is_needed(@draft.model, @draft.down, @draft.max_length, needed)
+          and grows_into(hole, needed, @draft.down) {
+        grows_into(grown, needed, @draft.down)
       }
     }
 
     last = grown.last()
-    if grown.length > (@max_length else grown.length) or @model.at(last) is not :hidden { return }
+    if grown.length > (@draft.max_length else grown.length)
+        or @draft.model.at(last) is not :hidden {
+      return
+    }
 
     // Most cubes touch no empty cell, which is quicker to test.
-    if not last.neighbors().all(next => @model.cubes.has(next)) {
+    if not last.neighbors().all(next => @draft.model.cubes.has(next)) {
       if @could_start_later(grown, level) {
-        proof nothing_longer_is_needed(@model, @down, @max_length, grown)
+        proof nothing_longer_is_needed(@draft.model, @draft.down, @draft.max_length, grown)
         return
       }
 
-      if @way_out(last) is not none { break }
+      if @draft.way_out(last) is not none { break }
     }
 
     if grown.length >= hole.length * max_growth { break }
-    prove not leads_out(@model, @down, last)
+    prove not leads_out(@draft.model, @draft.down, last)
     prove every needed: Hole {
-      if needed.length == grown.length and grows_into(grown, needed, @down) { needed.ends_at(last) }
+      if needed.length == grown.length and grows_into(grown, needed, @draft.down) {
+        needed.ends_at(last)
+      }
     }
 
     @grown_through[Int(hole.toward)].add(last)
     grown.length += 1
   }
 
-  down = @down
+  down = @draft.down
   candidate = Candidate { first: hole.first, toward: hole.toward, length: grown.length, level }
   @candidates.push(candidate, (a, b) => comes_before(a, b, down))
 }
 
 fn Planner.take_turn(edit self, candidate: Candidate) {
-  claim adds_drain_holes(@chosen, old @chosen)
-  claim @chosen.size > old @chosen.size or @only_offered(old self)
-  claim if @chosen.size == old @chosen.size {
+  claim adds_drain_holes(@draft.chosen, old @draft.chosen)
+  claim @draft.chosen.size > old @draft.chosen.size or @only_offered(old self)
+  claim if @draft.chosen.size == old @draft.chosen.size {
     every needed: Hole {
-      if is_needed(@model, @down, @max_length, needed)
-          and grows_into(candidate.hole(), needed, @down) {
-        will_try(@candidates.items(), needed, @down)
+      if is_needed(@draft.model, @draft.down, @draft.max_length, needed)
+          and grows_into(candidate.hole(), needed, @draft.down) {
+        will_try(@candidates.items(), needed, @draft.down)
       }
     }
   }
@@ -353,15 +302,15 @@ fn Planner.take_turn(edit self, candidate: Candidate) {
   hole = candidate.hole()
 
   // Since it was offered, another hole may have drained its lowest inlet.
-  if @inlet_level(hole.first) != candidate.level {
+  if @draft.inlet_level(hole.first) != candidate.level {
     @offer(hole)
     return
   }
 
-  if @would_drain(hole) and is_safe(@model, hole) {
+  if @draft.allows(hole) {
     @choose(hole)
   } else {
-    proof same_cubes_are_refused(@model, @down, @max_length, hole)
+    proof same_cubes_are_refused(@draft.model, @draft.down, @draft.max_length, hole)
     if hole.length == 1 { return }
     @grown_through[Int(hole.toward)].add(hole.last())
     @offer(Hole { ..hole, length: hole.length + 1 })
@@ -372,122 +321,34 @@ fn Planner.take_turn(edit self, candidate: Candidate) {
 // would be better. It isn't if the first cube is a tip, which that hole would cut loose.
 fn Planner.could_start_later(self, hole: Hole, level: Int) -> Bool {
   claim if result {
-    hole.length > 1 and is_held(@model, hole) and every last: Point {
-      if hole.ends_at(last) { is_fed(@model, @down, last) }
+    hole.length > 1 and is_held(@draft.model, hole) and every last: Point {
+      if hole.ends_at(last) { is_fed(@draft.model, @draft.down, last) }
     }
   }
 
   second = hole.first.step(hole.toward)
   hole.length > 1
-    and @inlet_level(hole.last()) is some(later)
+    and @draft.inlet_level(hole.last()) is some(later)
     and later <= level
-    and hole.first.neighbors().any(cube => cube != second and @model.cubes.has(cube))
+    and hole.first.neighbors().any(cube => cube != second and @draft.model.cubes.has(cube))
 }
 
-// Returns the height of the lowest trapped cell that would flow into this cube, if it were cut.
-fn Planner.inlet_level(self, cube: Point) -> Int? {
-  claim (result is not none) == is_fed(@model, @down, cube)
+fn Planner.choose(edit self, hole: Hole) {
+  proved require may_come_next(@draft.model, @draft.down, @draft.max_length, hole)
+  claim @draft.chosen.size == old @draft.chosen.size + 1
+    and starts_with(@draft.chosen, old @draft.chosen)
+  claim @draft.chosen[@draft.chosen.size - 1].narrow() == hole
 
-  level = cube.height(@down)
-  if cube.neighbors().any(cell => @trapped.has(cell) and cell.height(@down) == level) {
-    return level
-  }
-
-  if @trapped.has(cube.step(@down, -1)) { level + 1 } else { none }
-}
-
-// Returns a side by which liquid would drain from this cube if it were cut, and down if it can.
-fn Planner.way_out(self, cube: Point) -> Side? {
-  claim (result is not none) == leads_out(@model, @down, cube)
-  claim result != @down.opposite()
-
-  if @drains(cube.step(@down)) { return @down }
-  Side.all.first_where(side => side != @down.opposite() and @drains(cube.step(side)))
-}
-
-fn Planner.drains(self, cell: Point) -> Bool {
-  not @model.cubes.has(cell) and not @trapped.has(cell)
-}
-
-fn is_safe(model: Model, hole: Hole) -> Bool {
-  proved require hole.length >= 1, hole.widening.is_empty(), holes.is_hidden(model, hole)
-  claim result == holes.is_whole_with(model, [hole])
-
-  cut = hole.row()
-  proof same_cut(model, hole, cut)
-  pieces.survives_cut(model.cubes, cut)
-}
-
-// Returns whether the hole is short enough, cuts only hidden cubes, and would drain something.
-fn Planner.would_drain(self, hole: Hole) -> Bool {
-  proved require hole.widening.is_empty()
-  claim result == is_drain(@model, @down, @max_length, hole)
-
-  hole.length >= 1
-    and hole.length <= (@max_length else hole.length)
-    and hole.toward != @down.opposite()
-    and @inlet_level(hole.first) is not none
-    and @way_out(hole.last()) is not none
-    and hole.row().all(cube => @model.at(cube) is :hidden)
-}
-
-fn Planner.choose(edit self, narrow: Hole) {
-  proved require may_come_next(@model, @down, @max_length, narrow)
-  claim @chosen.size == old @chosen.size + 1 and starts_with(@chosen, old @chosen)
-  claim @chosen[@chosen.size - 1].narrow() == narrow
-
-  hole = cut_out(edit @model, @down, narrow, @is_wide)
-  proof whole_after_one_more(@original, @chosen, old @model, hole)
-  proof one_more_is_allowed(@original, @down, @max_length, @chosen, old @model, hole)
-  proof one_more_has_its_width(@original, @down, @is_wide, @chosen, old @model, hole)
-  @chosen.push(hole)
-  cubes = hole.cubes()
-  proof drainage.still_drains(old @model, @model, cubes, @down)
-  drained =
-    drainage.drain_through(edit @trapped, cubes, @down, proof_only(old @model), proof_only(@model))
-
+  drained = @draft.add(hole)
   if edit @vent_finder is some(finder) { finder.note_cut(hole, drained) }
 
   // Beside a cell that drains with the hole, another hole may now break out, or grow further. One
   // that would have cut a part loose is safe if this hole has removed the last of that part.
   for cell in drained {
     for cube in cell.neighbors() {
-      if @model.at(cube) is :hidden { @reconsider(cube) }
+      if @draft.model.at(cube) is :hidden { @reconsider(cube) }
     }
   }
-}
-
-// Cuts the hole, widens it if it should be, and returns it as it was cut.
-fn cut_out(edit model: Model, down: Side, narrow: Hole, is_wide: Bool) -> Hole {
-  proved require narrow.widening.is_empty(), narrow.length >= 1, holes.is_hidden(model, narrow)
-  proved require holes.is_whole_with(model, [narrow])
-  proved require flows_onward(model, down, narrow) or flows_back(model, down, narrow)
-  claim result.narrow() == narrow and has_its_width(old model, down, is_wide, result)
-  claim holes.is_hidden(old model, result) and result.cuts_each_cube_once()
-  claim holes.is_drilled(model, old model, [result]) and holes.is_whole_with(old model, [result])
-  claim all_run_dry(model, down, [result])
-
-  holes.cut(edit model, narrow)
-  spec row = narrow.row()
-  proof if flows_onward(old model, down, narrow) {
-    hole_runs_dry(old model, model, down, narrow, row, 0)
-  } else {
-    vent_runs_back(old model, model, down, narrow, row, row.size)
-  }
-
-  // The row drains before it's widened, and the further cubes drain into it.
-  prove every cube: Point {
-    if narrow.passes_through(cube) { drainage.can_drain(model, down, cube) }
-  }
-
-  if not is_wide or narrow.is_vent { return narrow }
-
-  spec before = model
-  wide = Hole { ..narrow, widening: widening.widen(edit model, down, narrow) }
-  proof widening.is_one_cut(old model, before, model, wide)
-  proof widening.runs_dry(before, model, down, wide)
-  proof widened_in_any_copy(old model, model, down, wide)
-  wide
 }
 
 // Starts again each hole that has grown as far as this cube.
@@ -496,7 +357,7 @@ fn Planner.reconsider(edit self, cube: Point) {
 
   if @started.has(cube) { @offer_from(cube) }
   for toward in Side.all {
-    if toward == @down.opposite() { continue }
+    if toward == @draft.down.opposite() { continue }
     var first = cube.step(toward, -1)
     loop {
       if @started.has(first) { @offer(Hole { first, toward, length: 2 }) }
