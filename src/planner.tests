@@ -1,4 +1,5 @@
 import sim
+import ./geometry { Point }
 import ./plain { Cut, Shape }
 import ./samples { Filling, ShortLimit, at, draw, filled_box, random_hollow_model, random_model }
 
