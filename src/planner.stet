@@ -84,16 +84,23 @@ fn Planner.let_air_in(edit self, undrilled: Model) {
   claim starts_with(@draft.chosen, old @draft.chosen)
 
   @vent_finder = VentFinder(undrilled, @draft.trapped, @draft.down, @draft.max_length)
-  while @add_vents() {
-    // Each vent has offered the holes beside it, so there's no need to look at every wall each
-    // time.
-    loop {
-      @add_proposed_drain_holes()
-      if not @add_vents() { break }
+  var has_seen_every_wall = true
+  loop {
+    invariant if has_seen_every_wall {
+      has_no_hole_left(@draft.model, @draft.down, @draft.max_length)
     }
 
-    // This last look is what shows that no hole is left.
-    @add_drain_holes()
+    if @add_vents() {
+      // Each vent has started the holes beside it again, so there's no need for a whole round.
+      @add_proposed_drain_holes()
+      has_seen_every_wall = false
+    } else if has_seen_every_wall {
+      return
+    } else {
+      // This last look is what shows that no hole is left.
+      @add_drain_holes()
+      has_seen_every_wall = true
+    }
   }
 }
 
