@@ -6,6 +6,7 @@ import ./geometry { Point, Side, share_a_face }
 import ./holes { Hole }
 import ./joints
 import ./model { Model }
+import ./options { Options }
 import ./pieces
 import ./rules {
   all_run_dry, are_allowed, flows_back, flows_onward, has_its_width, have_their_widths, is_fed,
@@ -21,31 +22,30 @@ pub type Draft {
   pub readonly model: Model,
   pub readonly trapped: CellSet,
   pub readonly down: Side,
-  pub readonly max_length: Int?,
-  pub readonly is_wide: Bool,
+  pub readonly options: Options,
   pub readonly chosen: List<Hole> = [],
 }
   claim holes.can_be_cut(@original, @chosen)
   claim holes.keep_it_whole(@original, @chosen)
   claim holes.is_drilled(@model, @original, @chosen)
-  claim are_allowed(@original, @down, @max_length, @chosen)
-  claim have_their_widths(@original, @down, @is_wide, @chosen)
+  claim are_allowed(@original, @down, @options.max_length, @chosen)
+  claim have_their_widths(@original, @down, @options.is_wide, @chosen)
   claim all_run_dry(@model, @down, @chosen)
   claim drainage.holds_the_trapped_cells(@trapped, @model, @down)
 
-pub fn Draft.new(model: Model, down: Side, max_length: Int?, is_wide: Bool) -> Draft {
+pub fn Draft.new(model: Model, down: Side, options: Options) -> Draft {
   proof whole_at_first(model)
   trapped = drainage.trapped_cells(model, down)
-  Draft { original: proof_only(model), model, trapped, down, max_length, is_wide }
+  Draft { original: proof_only(model), model, trapped, down, options }
 }
 
 // Returns whether this drain hole or vent, which isn't widened yet, may be the next.
 pub fn Draft.allows(self, hole: Hole) -> Bool {
-  claim result == may_come_next(@model, @down, @max_length, hole)
+  claim result == may_come_next(@model, @down, @options.max_length, hole)
 
   hole.widening.is_empty()
     and hole.length >= 1
-    and hole.length <= (@max_length else hole.length)
+    and @options.allows_length(hole.length)
     and (if hole.is_vent { @would_run_dry(hole) } else { @would_drain(hole) })
     and hole.row().all(cube => @model.at(cube) is :hidden)
     and is_safe(@model, hole)
@@ -75,14 +75,14 @@ fn is_safe(model: Model, hole: Hole) -> Bool {
 
 // Makes a hole or a vent, and returns the cells that drain with it, its own among them.
 pub fn Draft.add(edit self, narrow: Hole) -> List<Point> {
-  proved require may_come_next(@model, @down, @max_length, narrow)
+  proved require may_come_next(@model, @down, @options.max_length, narrow)
   claim @chosen.size == old @chosen.size + 1 and starts_with(@chosen, old @chosen)
   claim @chosen[@chosen.size - 1].narrow() == narrow
 
-  hole = cut_out(edit @model, @down, narrow, @is_wide)
+  hole = cut_out(edit @model, @down, narrow, @options.is_wide)
   proof whole_after_one_more(@original, @chosen, old @model, hole)
-  proof one_more_is_allowed(@original, @down, @max_length, @chosen, old @model, hole)
-  proof one_more_has_its_width(@original, @down, @is_wide, @chosen, old @model, hole)
+  proof one_more_is_allowed(@original, @down, @options.max_length, @chosen, old @model, hole)
+  proof one_more_has_its_width(@original, @down, @options.is_wide, @chosen, old @model, hole)
   @chosen.push(hole)
   cubes = hole.cubes()
   proof drainage.still_drains(old @model, @model, cubes, @down)

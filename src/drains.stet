@@ -51,7 +51,7 @@ pub fn DrainFinder.start_at(edit self, draft: Draft, first: Point) {
 // under that level get a turn.
 pub fn DrainFinder.propose(edit self, draft: Draft, below: Int?) -> Hole? {
   claim if result is some(hole) {
-    is_allowed(draft.model, draft.down, draft.max_length, hole) and not hole.is_vent
+    is_allowed(draft.model, draft.down, draft.options.max_length, hole) and not hole.is_vent
   } else {
     @has_lost_no_hole(old self, draft) and (below is not none or @has_none_to_try())
   }
@@ -73,7 +73,7 @@ pub fn DrainFinder.propose(edit self, draft: Draft, below: Int?) -> Hole? {
 fn DrainFinder.take_turn(edit self, draft: Draft, candidate: Candidate) -> Bool {
   claim @only_offered(old self)
   claim if result {
-    is_allowed(draft.model, draft.down, draft.max_length, candidate.hole())
+    is_allowed(draft.model, draft.down, draft.options.max_length, candidate.hole())
   } else {
     @will_try_all_from(candidate.hole(), draft)
   }
@@ -182,7 +182,7 @@ fn progress_of(draft: Draft, hole: Hole, level: Int) -> Progress {
   }
 
   last = hole.last()
-  if hole.length > (draft.max_length else hole.length) or draft.model.at(last) is not :hidden {
+  if not draft.options.allows_length(hole.length) or draft.model.at(last) is not :hidden {
     return :dead_end
   }
 

@@ -9,7 +9,7 @@ spec fn DrainFinder.only_offered(self, earlier: DrainFinder) -> Bool {
 
 // The hole is allowed, and couldn't start at a later cube instead.
 pub spec fn is_needed(draft: Draft, hole: Hole) -> Bool {
-  is_allowed(draft.model, draft.down, draft.max_length, hole) and every later: Point {
+  is_allowed(draft.model, draft.down, draft.options.max_length, hole) and every later: Point {
     if is_held(draft.model, hole) and hole.passes_through(later) and later != hole.first {
       not is_fed(draft.model, draft.down, later)
     }
@@ -61,10 +61,11 @@ spec fn grows_into(start: Hole, hole: Hole, down: Side) -> Bool {
 }
 
 proof fn same_cubes_are_refused(draft: Draft, hole: Hole) {
-  require hole.widening.is_empty(), not is_allowed(draft.model, draft.down, draft.max_length, hole)
+  require hole.widening.is_empty(),
+    not is_allowed(draft.model, draft.down, draft.options.max_length, hole)
   claim every other: Hole {
     if other.length == hole.length and grows_into(hole, other, draft.down) {
-      not is_allowed(draft.model, draft.down, draft.max_length, other)
+      not is_allowed(draft.model, draft.down, draft.options.max_length, other)
     }
   } by {
     spec cubes = draft.model.cubes.points()
@@ -89,7 +90,7 @@ proof fn nothing_longer_is_needed(draft: Draft, hole: Hole) {
     if grows_into(hole, longer, draft.down) { not is_needed(draft, longer) }
   } by {
     if grows_into(hole, longer, draft.down)
-        and is_drain(draft.model, draft.down, draft.max_length, longer) {
+        and is_drain(draft.model, draft.down, draft.options.max_length, longer) {
       stays_in_the_box(draft.model, longer, hole.length - 1)
       prove hole.ends_at(hole.last()) and longer.passes_through(hole.last())
     }
@@ -109,7 +110,7 @@ proof fn stays_in_the_box(model: Model, hole: Hole, steps: Int) {
 pub proof fn none_left_if_none_needed(draft: Draft) {
   require every hole: Hole { not is_needed(draft, hole) }
   claim every hole: Hole {
-    not is_allowed(draft.model, draft.down, draft.max_length, hole)
+    not is_allowed(draft.model, draft.down, draft.options.max_length, hole)
   } by {
     is_refused(draft, hole)
   }
@@ -118,12 +119,12 @@ pub proof fn none_left_if_none_needed(draft: Draft) {
 // An allowed hole that isn't needed would end in a shorter one that's allowed too.
 proof fn is_refused(draft: Draft, hole: Hole) {
   require every other: Hole { not is_needed(draft, other) }
-  claim not is_allowed(draft.model, draft.down, draft.max_length, hole)
+  claim not is_allowed(draft.model, draft.down, draft.options.max_length, hole)
   decreases hole.length
 
   prove every later: Point {
     every holder: Point {
-      if is_allowed(draft.model, draft.down, draft.max_length, hole)
+      if is_allowed(draft.model, draft.down, draft.options.max_length, hole)
           and holds(draft.model, hole, holder)
           and hole.passes_through(later)
           and later != hole.first {

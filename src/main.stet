@@ -3,10 +3,11 @@ import io
 import system
 import ./geometry { Side }
 import ./model_file
+import ./options { Options }
 import ./report
 
 // Finds where resin stays trapped in a model that's built of cubes, and proposes drain holes.
-data Options {
+data CommandLine {
   file: cli.FileOrDash,  // the model, or - for standard input
   down: Side?,           // plan for this side down, in place of the best one
   max_length: Length?,   // allow no hole through more cubes than this
@@ -16,13 +17,13 @@ data Options {
 
 type Length = Int where it >= 1, "must be at least 1"
 
-Options is cli.Cli {
+CommandLine is cli.Cli {
   file as "MODEL", down as "--down SIDE", max_length as "--max-length CUBES"
 }
 
 fn main() -> u8 {
-  options = cli.read<Options>("drain") catch e { return cli.report(e) }
-  file = io.reader_or_stdin(options.file.path()).read_all() catch e {
+  given = cli.read<CommandLine>("drain") catch e { return cli.report(e) }
+  file = io.reader_or_stdin(given.file.path()).read_all() catch e {
     return io.report(2, "drain: {e}")
   }
 
@@ -30,7 +31,8 @@ fn main() -> u8 {
     return io.report(1, "drain: {system.unquoted_line(mistake.message())}")
   }
 
-  text = report.write(model, options.down, options.max_length, options.vents, options.wide)
+  options = Options { max_length: given.max_length, with_vents: given.vents, is_wide: given.wide }
+  text = report.write(model, given.down, options)
   io.write_stdout(text) catch e { return io.report(3, "drain: the report is incomplete: {e}") }
 
   0

@@ -6,6 +6,7 @@ import ./geometry { Point, Side }
 import ./holes { Hole }
 import ./joints
 import ./model { Model }
+import ./options { Options }
 import ./planner
 import ./pockets { Pocket }
 import ./rules
@@ -32,10 +33,10 @@ pub fn Survey.volume(self) -> Int {
 // What comes of printing the model with one side down, before and after it's drilled.
 pub type Outcome {
   pub readonly down: Side,
+  pub readonly options: Options,
   pub readonly before: Survey,
   pub readonly holes: List<Hole>,
   pub readonly after: Survey,
-  pub readonly with_vents: Bool,
   // The chambers that still need a vent, if vents were asked for.
   pub readonly unvented: List<Pocket>,
 }
@@ -49,12 +50,12 @@ pub type Outcome {
   }
   // No hole splits the model, or removes a piece of it whole.
   claim holes.keep_it_whole(@before.model, @holes)
-  claim @with_vents or (rules.has_no_vent(@holes) and @unvented.is_empty())
+  claim @options.with_vents or (rules.has_no_vent(@holes) and @unvented.is_empty())
   // No resin stays in a hole, however wide, or in a vent.
   claim rules.all_run_dry(@after.model, @down, @holes)
   // Each cell that the holes drain is open to the air with the drain holes plugged, unless its
   // chamber is listed as unvented.
-  claim if @with_vents {
+  claim if @options.with_vents {
     every cell: Point {
       if drains_without_air(@before, @after, @holes, cell) {
         pockets.is_in_one_of(@unvented, @before.trapped, cell)
@@ -74,25 +75,19 @@ spec fn drains_without_air(before: Survey, after: Survey, planned: [Hole], cell:
     and not air.is_open(before.model, planned, cell)
 }
 
-pub fn Outcome.new(
-  model: Model,
-  down: Side,
-  max_length: Int?,
-  with_vents: Bool = false,
-  is_wide: Bool = false,
-) -> Outcome {
-  claim result.down == down and result.before.model == model and result.with_vents == with_vents
-  claim result.holes == planner.plan(model, down, max_length, with_vents, is_wide)
-  claim rules.are_allowed(model, down, max_length, result.holes)
-  claim rules.have_their_widths(model, down, is_wide, result.holes)
-  claim rules.has_no_hole_left(result.after.model, down, max_length)
+pub fn Outcome.new(model: Model, down: Side, options: Options = Options {}) -> Outcome {
+  claim result.down == down and result.before.model == model and result.options == options
+  claim result.holes == planner.plan(model, down, options)
+  claim rules.are_allowed(model, down, options.max_length, result.holes)
+  claim rules.have_their_widths(model, down, options.is_wide, result.holes)
+  claim rules.has_no_hole_left(result.after.model, down, options.max_length)
 
-  planned = planner.plan(model, down, max_length, with_vents, is_wide)
+  planned = planner.plan(model, down, options)
 
   // The drilled model is surveyed afresh, so no figure comes from the planner's own bookkeeping.
   after = Survey(holes.drill(model, planned), down)
   before = Survey(model, down)
-  unvented: List<Pocket> = if with_vents {
+  unvented: List<Pocket> = if options.with_vents {
     air.unvented(before.pockets, air.sealed_cells(model, planned), before.trapped, after.trapped)
   } else {
     []
@@ -106,19 +101,19 @@ pub fn Outcome.new(
     joints.joins_both_ways(before.trapped.points(), before.trapped.points(), chamber.lowest, cell)
   }
 
-  Outcome { down, before, holes: planned, after, with_vents, unvented }
+  Outcome { down, options, before, holes: planned, after, unvented }
 }
 
 // With any side down, asking for vents never leaves more resin inside.
-pub proof fn vents_leave_no_more_resin(model: Model, down: Side, max_length: Int?, is_wide: Bool) {
-  claim if Outcome(model, down, max_length, true, is_wide) returns vented {
-    if Outcome(model, down, max_length, false, is_wide) returns plain {
+pub proof fn vents_leave_no_more_resin(model: Model, down: Side, options: Options) {
+  claim if Outcome(model, down, Options { ..options, with_vents: true }) returns vented {
+    if Outcome(model, down, Options { ..options, with_vents: false }) returns plain {
       vented.after.trapped.points().size() <= plain.after.trapped.points().size()
     }
   }
 
-  if Outcome(model, down, max_length, true, is_wide) returns vented {
-    if Outcome(model, down, max_length, false, is_wide) returns plain {
+  if Outcome(model, down, Options { ..options, with_vents: true }) returns vented {
+    if Outcome(model, down, Options { ..options, with_vents: false }) returns plain {
       more_holes_leave_no_more(plain, vented)
     }
   }
@@ -143,30 +138,21 @@ proof fn more_holes_leave_no_more(fewer: Outcome, more: Outcome) {
 pub fn Outcome.cubes_cut(self) -> Int { @holes.sum(hole => hole.length + hole.widening.size) }
 
 // Returns an outcome for each side, in the order of `Side.all`.
-pub fn compare(
-  model: Model,
-  max_length: Int?,
-  with_vents: Bool = false,
-  is_wide: Bool = false,
-) -> List<Outcome> {
+pub fn compare(model: Model, options: Options = Options {}) -> List<Outcome> {
   claim result.size == Side.all.size
   claim every index, outcome in result {
-    outcome.down == Side.all[index]
-      and outcome.before.model == model
-      and outcome.with_vents == with_vents
+    outcome.down == Side.all[index] and outcome.before.model == model and outcome.options == options
   }
 
   claim every outcome in result {
-    rules.are_allowed(model, outcome.down, max_length, outcome.holes)
-      and rules.have_their_widths(model, outcome.down, is_wide, outcome.holes)
-      and rules.has_no_hole_left(outcome.after.model, outcome.down, max_length)
+    rules.are_allowed(model, outcome.down, options.max_length, outcome.holes)
+      and rules.have_their_widths(model, outcome.down, options.is_wide, outcome.holes)
+      and rules.has_no_hole_left(outcome.after.model, outcome.down, options.max_length)
   }
 
-  claim every outcome in result {
-    outcome.holes == planner.plan(model, outcome.down, max_length, with_vents, is_wide)
-  }
+  claim every outcome in result { outcome.holes == planner.plan(model, outcome.down, options) }
 
-  Side.all.map(down => Outcome(model, down, max_length, with_vents, is_wide))
+  Side.all.map(down => Outcome(model, down, options))
 }
 
 pub fn best(outcomes: [Outcome]) -> read Outcome {

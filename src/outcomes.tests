@@ -1,7 +1,7 @@
 import ./plain
 import ./samples { ShortLimit, draw, random_hollow_model, random_model }
 
-fn best_side(lines: [Str]) -> Side { best(compare(draw(lines), none)).down }
+fn best_side(lines: [Str]) -> Side { best(compare(draw(lines))).down }
 
 test "a model that needs no turning stays as it's drawn" { expect best_side(["#"]) == :bottom }
 
@@ -29,7 +29,7 @@ test "the volumes are those that the plain version counts, before and after dril
   down: Side,
 ) {
   model = random_model(seed)
-  outcome = Outcome(model, down, none)
+  outcome = Outcome(model, down)
   shape = plain.shape_of(model)
   drilled = shape.without(outcome.holes.flat_map(hole => hole.cubes()))
   expect plain.shape_of(outcome.after.model) == drilled
@@ -47,7 +47,7 @@ test "the best side is the first of those that the plain version's figures rank 
 ) {
   model = random_model(seed)
   shape = plain.shape_of(model)
-  outcomes = compare(model, none)
+  outcomes = compare(model)
   expect outcomes.map(outcome => outcome.down) == Side.all
 
   figures = outcomes.map(outcome => {
@@ -62,15 +62,15 @@ test "the best side is the first of those that the plain version's figures rank 
 
 test "with vents, a side that leaves no chamber unvented beats one that needs fewer holes" {
   model = draw(["VVVV VVVV VVVV", "V##V V..V VVVV", "V#VV V..V VVVV", "VVVV VVVV VVVV"])
-  expect best(compare(model, none)).down == :bottom
-  outcomes = compare(model, none, with_vents: true)
+  expect best(compare(model)).down == :bottom
+  outcomes = compare(model, Options { with_vents: true })
   expect outcomes.map(outcome => outcome.unvented.size) == [1, 0, 1, 0, 0, 1]
   expect best(outcomes).down == :right
 }
 
 // This doesn't say what a vent is. It makes the cuts, and sees what has become of the model.
 fn check_vents_do_no_harm(model: Model, down: Side, max_length: Int?, is_wide: Bool = false) {
-  outcome = Outcome(model, down, max_length, with_vents: true, is_wide: is_wide)
+  outcome = Outcome(model, down, Options { max_length, with_vents: true, is_wide })
   shape = plain.shape_of(model)
   var drilled = shape, plugged = shape
   for hole in outcome.holes {
@@ -86,7 +86,7 @@ fn check_vents_do_no_harm(model: Model, down: Side, max_length: Int?, is_wide: B
     expect wet.has_all(chamber) != outcome.unvented.any(listed => chamber.has(listed.lowest))
   }
 
-  without_vents = Outcome(model, down, max_length, is_wide: is_wide)
+  without_vents = Outcome(model, down, Options { max_length, is_wide })
   expect plain.shape_of(without_vents.after.model).trapped(down).has_all(wet)
   expect outcome.after.volume() == wet.size and without_vents.unvented.is_empty()
 }
@@ -110,6 +110,6 @@ test "nor do wide holes harm a model, hold resin, or count as vents" (
 
 test "a chamber that drains only by the cubes that widen a hole needs a vent too" {
   model = draw(["VVVV VVVV VVVV VVVV VVVV", "VVVV V.## VV#V VV.V VVVV", "VVVV VVVV VVVV VVVV VVVV"])
-  outcome = Outcome(model, :bottom, none, with_vents: true, is_wide: true)
+  outcome = Outcome(model, :bottom, Options { with_vents: true, is_wide: true })
   expect (outcome.holes.size, outcome.after.volume(), outcome.unvented.size) == (1, 0, 2)
 }

@@ -9,6 +9,7 @@ import ./drains { DrainFinder, is_needed }
 import ./geometry { Side }
 import ./holes { Hole }
 import ./model { Model }
+import ./options { Options }
 import ./rules {
   adds_drain_holes, all_run_dry, are_allowed, has_no_hole_left, has_no_vent, have_their_widths,
   may_come_next, starts_with,
@@ -20,13 +21,7 @@ part planner_proofs
 type Planner { draft: Draft, drain_finder: DrainFinder, vent_finder: VentFinder? = none }
 
 // Returns the holes in the order in which to make them.
-pub fn plan(
-  model: Model,
-  down: Side,
-  max_length: Int?,
-  with_vents: Bool = false,
-  is_wide: Bool = false,
-) -> List<Hole> {
+pub fn plan(model: Model, down: Side, options: Options = Options {}) -> List<Hole> {
   // No hole passes through a visible cube.
   claim holes.can_be_cut(model, result)
 
@@ -34,13 +29,15 @@ pub fn plan(
   claim holes.keep_it_whole(model, result)
 
   // Each hole is allowed, and liquid is only left where no further one is.
-  claim are_allowed(model, down, max_length, result)
+  claim are_allowed(model, down, options.max_length, result)
   claim every drilled: Model {
-    if holes.is_drilled(drilled, model, result) { has_no_hole_left(drilled, down, max_length) }
+    if holes.is_drilled(drilled, model, result) {
+      has_no_hole_left(drilled, down, options.max_length)
+    }
   }
 
   // If asked for, each drain hole is widened as far as it safely can be. No other hole is.
-  claim have_their_widths(model, down, is_wide, result)
+  claim have_their_widths(model, down, options.is_wide, result)
 
   // No liquid stays in a hole, even where it's widened.
   claim every drilled: Model {
@@ -48,28 +45,32 @@ pub fn plan(
   }
 
   // Asking for vents only adds to the plan.
-  claim starts_with(result, drained_without_vents(model, down, max_length, is_wide).draft.chosen)
-  claim if not with_vents {
-    result == drained_without_vents(model, down, max_length, is_wide).draft.chosen
+  claim starts_with(
+    result,
+    drained_without_vents(model, down, options.without_vents()).draft.chosen,
+  )
+  claim if not options.with_vents {
+    result == drained_without_vents(model, down, options.without_vents()).draft.chosen
       and has_no_vent(result)
   }
 
-  var planner = drained_without_vents(model, down, max_length, is_wide)
-  if with_vents { planner.let_air_in(model) }
+  // The first drain holes are chosen without knowing whether vents will follow.
+  var planner = drained_without_vents(model, down, options.without_vents())
+  if options.with_vents { planner.let_air_in(model) }
 
-  proof same_in_any_copy(model, down, max_length, planner.draft.chosen, planner.draft.model)
+  proof same_in_any_copy(model, down, options.max_length, planner.draft.chosen, planner.draft.model)
   planner.draft.chosen
 }
 
-fn drained_without_vents(model: Model, down: Side, max_length: Int?, is_wide: Bool) -> Planner {
+fn drained_without_vents(model: Model, down: Side, options: Options) -> Planner {
   claim identical(result.draft.original, model)
     and result.draft.down == down
-    and result.draft.max_length == max_length
-    and result.draft.is_wide == is_wide
-  claim has_no_hole_left(result.draft.model, down, max_length) and has_no_vent(result.draft.chosen)
+    and result.draft.options == options
+  claim has_no_hole_left(result.draft.model, down, options.max_length)
+  claim has_no_vent(result.draft.chosen)
 
   var planner = Planner {
-    draft: Draft(model, down, max_length, is_wide),
+    draft: Draft(model, down, options),
     drain_finder: DrainFinder(model.bounds()),
   }
 
@@ -79,15 +80,15 @@ fn drained_without_vents(model: Model, down: Side, max_length: Int?, is_wide: Bo
 
 // Adds vents, then the drain holes that they make possible, and so on until nothing is added.
 fn Planner.let_air_in(edit self, undrilled: Model) {
-  proved require has_no_hole_left(@draft.model, @draft.down, @draft.max_length)
-  claim has_no_hole_left(@draft.model, @draft.down, @draft.max_length)
+  proved require has_no_hole_left(@draft.model, @draft.down, @draft.options.max_length)
+  claim has_no_hole_left(@draft.model, @draft.down, @draft.options.max_length)
   claim starts_with(@draft.chosen, old @draft.chosen)
 
-  @vent_finder = VentFinder(undrilled, @draft.trapped, @draft.down, @draft.max_length)
+  @vent_finder = VentFinder(undrilled, @draft.trapped, @draft.down, @draft.options)
   var has_seen_every_wall = true
   loop {
     invariant if has_seen_every_wall {
-      has_no_hole_left(@draft.model, @draft.down, @draft.max_length)
+      has_no_hole_left(@draft.model, @draft.down, @draft.options.max_length)
     }
 
     if @add_vents() {
@@ -118,7 +119,7 @@ fn Planner.add_vents(edit self) -> Bool {
 }
 
 fn Planner.add_drain_holes(edit self) {
-  claim has_no_hole_left(@draft.model, @draft.down, @draft.max_length)
+  claim has_no_hole_left(@draft.model, @draft.down, @draft.options.max_length)
   claim adds_drain_holes(@draft.chosen, old @draft.chosen)
 
   // A round starts by looking at every wall, so one that adds nothing shows that no hole is left.
@@ -134,7 +135,7 @@ fn Planner.add_drain_holes(edit self) {
 fn Planner.run_round(edit self) {
   claim adds_drain_holes(@draft.chosen, old @draft.chosen)
   claim if @draft.chosen.size == old @draft.chosen.size {
-    has_no_hole_left(@draft.model, @draft.down, @draft.max_length)
+    has_no_hole_left(@draft.model, @draft.down, @draft.options.max_length)
   }
 
   down = @draft.down
@@ -170,7 +171,7 @@ fn Planner.add_proposed_drain_holes(edit self, below: Int? = none) {
 }
 
 fn Planner.choose(edit self, hole: Hole) {
-  proved require may_come_next(@draft.model, @draft.down, @draft.max_length, hole)
+  proved require may_come_next(@draft.model, @draft.down, @draft.options.max_length, hole)
   claim @draft.chosen.size == old @draft.chosen.size + 1
   claim starts_with(@draft.chosen, old @draft.chosen)
   claim @draft.chosen[@draft.chosen.size - 1].narrow() == hole

@@ -9,13 +9,13 @@ fn straight(inlet: Point, toward: Side, length: Int) -> Hole {
 }
 
 fn cubes_cut(model: Model, max_length: Int?) -> List<List<Point>> {
-  plan(model, :bottom, max_length).map(hole => hole.cubes())
+  plan(model, :bottom, Options { max_length }).map(hole => hole.cubes())
 }
 
 test "a chamber gets one hole, and it's in the floor if no wall is thinner" {
   model = draw(["#### #### #### ####", "#### #..# #..# ####", "#### #### #### ####"])
-  expect plan(model, :bottom, none) == [straight(at(1, 1, 1), :bottom, 1)]
-  expect plan(model, :right, none) == [straight(at(2, 1, 1), :right, 1)]
+  expect plan(model, :bottom) == [straight(at(1, 1, 1), :bottom, 1)]
+  expect plan(model, :right) == [straight(at(2, 1, 1), :right, 1)]
 }
 
 test "a thin wall beats a thick floor" {
@@ -24,13 +24,14 @@ test "a thin wall beats a thick floor" {
     "V#V V#V V.# VVV",
     "VVV VVV VVV VVV",
   ])
-  expect plan(model, :bottom, none) == [straight(at(1, 1, 2), :right, 1)]
+  expect plan(model, :bottom) == [straight(at(1, 1, 2), :right, 1)]
 }
 
 test "a longer hole that drains everything beats a shorter one higher up, within the limit" {
   model = draw(["VVV VVV VVV VVV VVV", "V#V V#V V.V V.# VVV", "VVV VVV VVV VVV VVV"])
-  expect plan(model, :bottom, each(none, 2)) == [straight(at(1, 1, 2), :bottom, 2)]
-  expect plan(model, :bottom, 1) == [straight(at(1, 1, 3), :right, 1)]
+  expect plan(model, :bottom, Options { max_length: each(none, 2) })
+    == [straight(at(1, 1, 2), :bottom, 2)]
+  expect plan(model, :bottom, Options { max_length: 1 }) == [straight(at(1, 1, 3), :right, 1)]
 }
 
 test "a pocket with no way to the outside drains through its neighbor" {
@@ -39,7 +40,7 @@ test "a pocket with no way to the outside drains through its neighbor" {
     "VVV#V V.#.V VVVVV",
     "VVVVV VVVVV VVVVV",
   ])
-  expect plan(model, :bottom, none)
+  expect plan(model, :bottom)
     == [straight(at(3, 1, 1), :bottom, 1), straight(at(1, 1, 1), :right, 1)]
 }
 
@@ -49,7 +50,7 @@ test "no hole leads into a pocket that can't drain" {
     "VVVVV V.#.V VVVVV",
     "VVVVV VVVVV VVVVV",
   ])
-  expect plan(model, each(Side.all), none).is_empty()
+  expect plan(model, each(Side.all)).is_empty()
 }
 
 test "the shortest hole is passed over if a part hangs from its cube" {
@@ -67,7 +68,7 @@ test "the shortest hole is passed over if a part hangs from its cube" {
     ".VVVV V#.## ..VVV",
     "..VVV .VVVV ..VVV",
   ])
-  expect plan(longer, :bottom, none) == [straight(at(2, 1, 1), :right, 2)]
+  expect plan(longer, :bottom) == [straight(at(2, 1, 1), :right, 2)]
 }
 
 test "a hole goes on past where it breaks out, if the rest of its row would fall off" {
@@ -76,14 +77,14 @@ test "a hole goes on past where it breaks out, if the rest of its row would fall
     "VVV.. V.### VVV..",
     "VV... VV... VV...",
   ])
-  expect plan(model, :bottom, none) == [straight(at(1, 1, 1), :right, 3)]
-  expect plan(model, :bottom, 2).is_empty()
+  expect plan(model, :bottom) == [straight(at(1, 1, 1), :right, 3)]
+  expect plan(model, :bottom, Options { max_length: 2 }).is_empty()
 }
 
 test "a low hole is made as soon as it's safe, which saves a hole higher up" {
   // The lowest hole would cut loose the cube above it, until another hole has removed that cube.
   model = draw(["VVVVV VVVVV VVVV. VVV..", "VVVVV V...# V.V.# #.V..", "VVVVV VVVVV VVVV. VVV.."])
-  expect plan(model, :bottom, none)
+  expect plan(model, :bottom)
     == [straight(at(3, 1, 2), :right, 1), straight(at(3, 1, 1), :right, 1)]
 }
 
@@ -117,7 +118,7 @@ test "a key's five chambers get one hole each, in the floor, whichever side is d
     "{wall} {wall} {wall} {wall}",
   ])
   down = each(Side.all)
-  expect plan(key, down, none).map(hole => (hole.toward, hole.length)) == List.filled(5, (down, 1))
+  expect plan(key, down).map(hole => (hole.toward, hole.length)) == List.filled(5, (down, 1))
 }
 
 test "a hole may open out at its side, where a visible cube is straight ahead" {
@@ -138,7 +139,7 @@ test "a hole ends where it breaks out, and doesn't go on as a groove along the s
 // Replays a plan on the plain version, which finds every hole that's allowed at each step.
 fn check_plan(model: Model, down: Side, max_length: Int?, is_wide: Bool = false) {
   var shape = plain.shape_of(model)
-  for hole in plan(model, down, max_length, is_wide: is_wide) {
+  for hole in plan(model, down, Options { max_length, is_wide }) {
     cuts = shape.draining_cuts(down)
     matches = cuts.filter(cut => cut.cubes == hole.row() and cut.toward == hole.toward)
     made = matches.min_by(cut => cut.priority(down)) else panic("the hole drains nothing")
@@ -209,14 +210,14 @@ test "a hole that takes several turns to grow ends at the nearest hole that's ma
     "{wall} V###{spine}.V {wall}",
     "{wall} {wall} {wall}",
   ])
-  expect plan(model, :bottom, none).map(hole => (hole.first, hole.length))
+  expect plan(model, :bottom).map(hole => (hole.first, hole.length))
     == [(at(1, 2, 1), 2), (at(3, 2, 1), 2), (at(length + 3, 3, 1), length + 1)]
 }
 
 test "a wide hole may drain another pocket, which then needs no hole of its own" {
   model = draw(["VVVV VVVV VVVV VVVV", "VVVV V.## VV#V VV.V", "VVVV VVVV VVVV VVVV"])
-  expect plan(model, :bottom, none).size == 2
-  expect plan(model, :bottom, none, is_wide: true)
+  expect plan(model, :bottom).size == 2
+  expect plan(model, :bottom, Options { is_wide: true })
     == [Hole { ..straight(at(1, 1, 1), :right, 2), widening: [at(2, 1, 2)] }]
 }
 
@@ -249,7 +250,7 @@ fn shorter_parts(row: [Point]) -> List<List<Point>> {
 
 fn check_nothing_is_missed_or_wasted(model: Model, down: Side, max_length: Int?) {
   var shape = plain.shape_of(model)
-  for cut in plan(model, down, max_length).map(hole => hole.cubes()) {
+  for cut in plan(model, down, Options { max_length }).map(hole => hole.cubes()) {
     left = shape.without(cut).trapped(down)
     for part in shorter_parts(cut) {
       expect shape.without(part).trapped(down) != left or not shape.stays_whole(part)
@@ -287,7 +288,6 @@ test "nothing is missed or wasted in many models, with each side down" {
 test "planning asks for at most 125 bytes a cell, whatever is inside the model" {
   model = filled_box(each(Filling.all), u64(each(0..6)))
   for down in [Side.bottom, Side.top, Side.left] {
-    expect sim.bytes_allocated(() => { _ = plan(model, down, none) })
-      <= 125 * model.bounds().volume()
+    expect sim.bytes_allocated(() => { _ = plan(model, down) }) <= 125 * model.bounds().volume()
   }
 }

@@ -3,6 +3,7 @@ import unicode
 import ./geometry { Point, Side }
 import ./holes { Hole }
 import ./model { Model }
+import ./options { Options }
 import ./outcomes { Outcome }
 import ./pieces
 import ./pockets { Pocket }
@@ -10,24 +11,18 @@ import ./slices
 import ./warnings { Warnings }
 
 // Compares the six orientations, and then gives the plan for `down`, or else for the best of them.
-pub fn write(
-  model: Model,
-  down: Side?,
-  max_length: Int?,
-  with_vents: Bool = false,
-  is_wide: Bool = false,
-) -> Text {
-  all = outcomes.compare(model, max_length, with_vents, is_wide)
+pub fn write(model: Model, down: Side?, options: Options = Options {}) -> Text {
+  all = outcomes.compare(model, options)
   best = outcomes.best(all)
   chosen = all[Int(down else best.down)]
   var sections: List<Text> = [
     describe_model(model),
-    compare(all, best.down, with_vents),
+    compare(all, best.down, options.with_vents),
     describe_trapped(chosen),
   ]
   if chosen.before.volume() > 0 {
-    sections.push(list_holes(chosen, is_wide))
-    sections.push(describe_remains(chosen, max_length))
+    sections.push(list_holes(chosen))
+    sections.push(describe_remains(chosen))
     if not chosen.unvented.is_empty() {
       sections.push("No vent can be made for:\n{list_pockets(chosen.unvented)}")
     }
@@ -75,10 +70,10 @@ fn describe_trapped(outcome: Outcome) -> Text {
   "{opening} {volume.with_noun("cell")} of resin:\n{list_pockets(outcome.before.pockets)}"
 }
 
-fn list_holes(outcome: Outcome, is_wide: Bool) -> Text {
+fn list_holes(outcome: Outcome) -> Text {
   if outcome.holes.is_empty() { return "No hole can be made.\n" }
   var text = "Holes to drill, in this order:\n"
-  found = warnings.find(outcome.before.model, outcome.down, is_wide, outcome.holes)
+  found = warnings.find(outcome.before.model, outcome.down, outcome.options.is_wide, outcome.holes)
   for index, hole in outcome.holes {
     text.add("  {index + 1}. {describe_hole(hole, outcome.down)}{warn(found[index])}\n")
   }
@@ -106,12 +101,12 @@ fn warn(found: Warnings) -> Text {
   text
 }
 
-fn describe_remains(outcome: Outcome, max_length: Int?) -> Text {
+fn describe_remains(outcome: Outcome) -> Text {
   opening = "Recounted, the drilled model traps"
   volume = outcome.after.volume()
   if volume == 0 { return "{opening} no resin.\n" }
 
-  obstacles = if max_length is some(limit) {
+  obstacles = if outcome.options.max_length is some(limit) {
     "cut a visible cube, split the model, remove a whole piece or be longer than {limit.with_noun("cube")}"
   } else {
     "cut a visible cube, split the model or remove a whole piece"

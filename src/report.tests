@@ -59,7 +59,7 @@ fn check_resin(report: Str, words: Str, shape: Shape, down: Side) {
 
 // Follows the report as a user would, on the plain version, and checks all that it says.
 fn check_report(model: Model, down: Side, max_length: Int?) {
-  report = write(model, down, max_length)
+  report = write(model, down, Options { max_length })
   before = plain.shape_of(model)
   check_resin(report, "Printed with its {down.name} down", before, down)
 
@@ -102,7 +102,7 @@ test "the same holds for many models, with each side down" {
 
 // Follows a report that has vents, and then plugs the drain holes.
 fn check_vents(model: Model, down: Side, max_length: Int?) {
-  report = write(model, down, max_length, with_vents: true)
+  report = write(model, down, Options { max_length, with_vents: true })
   before = plain.shape_of(model)
   var drains = List<Point>(), vents = List<Point>()
   hole_lines = report.lines().filter(line => line.contains(". Cut "))
@@ -145,20 +145,20 @@ test "a user who follows the printed vents does no harm, and is told of each unv
 
 test "a hole is called downward or sideways by how the model stands on the printer" {
   bead = draw(["VVV VVV VVV", "VVV V.# VVV", "VVV VVV VVV"])
-  expect write(bead, :right, none).contains("toward the right (downward).")
-  expect write(bead, each(:bottom, :top, :front, :back), none)
-    .contains("toward the right (sideways).")
-  expect write(bead, :left, none).contains("No hole can be made.")
+  expect write(bead, :right).contains("toward the right (downward).")
+  expect write(bead, each(:bottom, :top, :front, :back)).contains("toward the right (sideways).")
+  expect write(bead, :left).contains("No hole can be made.")
 }
 
 test "resin that's walled in by loose cubes is blamed on losing a piece" {
   six_loose_cubes = draw(["... .#. ...", ".#. #.# .#.", "... .#. ..."])
-  expect write(six_loose_cubes, none, each(none, 1)).contains("remove a whole piece")
+  expect write(six_loose_cubes, none, Options { max_length: each(none, 1) })
+    .contains("remove a whole piece")
 }
 
 // Each cut that would drain more has to do one of the things that the report warns of.
 fn check_reasons(model: Model, down: Side, max_length: Int?) {
-  report = write(model, down, max_length)
+  report = write(model, down, Options { max_length })
   made = report.lines().filter(line => line.contains(". Cut ")).flat_map(line => cubes_to_cut(line))
   shape = plain.shape_of(model).without(made)
   for cut in Shape { ..shape, visible: Set() }.draining_cuts(down) {
@@ -192,14 +192,14 @@ test "the table is the same for any side down, and marks the side whose plan is 
   down: Side,
 ) {
   model = random_model(seed)
-  report = write(model, none, none)
-  expect report.lines()[..9] == write(model, down, none).lines()[..9]
+  report = write(model, none)
+  expect report.lines()[..9] == write(model, down).lines()[..9]
   marked = Side.all.filter(side => {
     report.lines().any(line => line.starts_with(side.name) and line.ends_with(" best"))
   })
 
-  expect marked == [outcomes.best(outcomes.compare(model, none)).down]
-  expect report == write(model, marked[0], none)
+  expect marked == [outcomes.best(outcomes.compare(model)).down]
+  expect report == write(model, marked[0])
 }
 
 // Returns what should follow the parentheses in the line for a hole that's about to be cut.
@@ -221,7 +221,7 @@ test "each wide hole's line gives its row, and the number of cubes that can be c
   max_length: ShortLimit?,
 ) {
   model = random_hollow_model(seed)
-  report = write(model, down, max_length, is_wide: true)
+  report = write(model, down, Options { max_length, is_wide: true })
   before = plain.shape_of(model)
   var shape = before
   hole_lines = report.lines().filter(line => line.contains(". Cut "))
@@ -245,7 +245,7 @@ test "each wide hole's line gives its row, and the number of cubes that can be c
 // Makes the holes and vents in the listed order, and sees what each line should have warned of.
 fn check_warnings(model: Model, down: Side, max_length: Int?, with_vents: Bool, is_wide: Bool) {
   var shape = plain.shape_of(model)
-  report = write(model, down, max_length, with_vents, is_wide)
+  report = write(model, down, Options { max_length, with_vents, is_wide })
   for line in report.lines().filter(line => line.contains(". Cut ")) {
     (start, ending) = line.cut(')')
     row = cubes_to_cut(start)

@@ -31,7 +31,7 @@ pub fn draw(outcome: Outcome) -> Text {
   }
 
   var text = "Slices, laid out as in the model's file:\n  {legend}"
-  if outcome.with_vents { text.add(vent_legend) }
+  if outcome.options.with_vents { text.add(vent_legend) }
   text.add("\n")
   titles = side_by_side(outcome, before_title, "after")
   for run in runs { text.add("\n{run.title()}\n{titles}{run.picture}") }

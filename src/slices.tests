@@ -1,4 +1,5 @@
 import ./geometry { Bounds, Side }
+import ./options { Options }
 import ./plain { Shape }
 import ./samples
 
@@ -37,17 +38,17 @@ test "only layers with resin or a hole are drawn, and those that look the same a
       VVV      VVV
 
     """
-  expect draw(Outcome(model, :bottom, none)) == expected
+  expect draw(Outcome(model, :bottom)) == expected
 }
 
 test "layers that look the same aren't merged across one that's left out" {
   model = samples.draw(["VVV VVV VVV VVV", "VVV V.V VVV V.V", "VVV VVV VVV VVV"])
-  titles = draw(Outcome(model, :bottom, none)).lines().filter(line => line.starts_with("Layer"))
+  titles = draw(Outcome(model, :bottom)).lines().filter(line => line.starts_with("Layer"))
   expect titles == ["Layer 2", "Layer 4"]
 }
 
 test "the slices show every cell of resin and every cube that's cut" (seed: u64, down: Side) {
-  outcome = Outcome(samples.random_model(seed), down, none)
+  outcome = Outcome(samples.random_model(seed), down)
   var layers = 0, before = 0, after = 0, cut = 0
   for line in draw(outcome).lines()[2..] {
     match line.words().list() {
@@ -84,7 +85,7 @@ fn plain_rows(shape: Shape, cut: [Point], down: Side, bounds: Bounds, layer: Int
 
 test "each cell of a slice is drawn in its place in the file" (seed: u64, down: Side) {
   model = samples.random_model(seed)
-  outcome = Outcome(model, down, none, is_wide: each(false, true))
+  outcome = Outcome(model, down, Options { is_wide: each(false, true) })
   var drawn = List.filled(model.bounds().layers, List<(Text, Text)>()), first = 0, last = 0
   for line in draw(outcome).lines()[2..] {
     match line.words().list() {
@@ -110,7 +111,7 @@ test "each cell of a slice is drawn in its place in the file" (seed: u64, down: 
 }
 
 test "the slices show every cube of a vent, and only those, as a vent" (seed: u64, down: Side) {
-  outcome = Outcome(samples.random_hollow_model(seed), down, none, with_vents: true)
+  outcome = Outcome(samples.random_hollow_model(seed), down, Options { with_vents: true })
   var drawn = Set<Point>(), first = 0, last = 0, row = 0
   for line in draw(outcome).lines()[2..] {
     match line.words().list() {

@@ -8,13 +8,14 @@ import ./cell_set { CellSet }
 import ./geometry { Point, Side }
 import ./holes { Hole }
 import ./model { Model }
+import ./options { Options }
 import ./pockets
 
 pub type VentFinder {
   undrilled: CellSet,
   buried: CellSet,  // the hidden cubes that touched no empty cell, before any drilling
   down: Side,
-  max_length: Int?,
+  options: Options,
   chambers: List<Chamber> = [],
   // For each cell of the box, the position in `chambers` of any whose lining it's in.
   chamber_numbers: List<u32?>,
@@ -46,14 +47,14 @@ pub fn VentFinder.new(
   undrilled: Model,
   trapped: CellSet,
   down: Side,
-  max_length: Int?,
+  options: Options,
 ) -> VentFinder {
   bounds = undrilled.bounds()
   var finder = VentFinder {
     undrilled: undrilled.cubes,
     buried: buried_cubes(undrilled),
     down,
-    max_length,
+    options,
     chamber_numbers: List.filled(bounds.volume(), none),
     is_changed: CellSet(bounds),
   }
@@ -181,7 +182,7 @@ fn VentFinder.length_through_buried(self, first: Point, toward: Side) -> Int {
 }
 
 fn VentFinder.offer(edit self, model: Model, first: Point, toward: Side, length: Int) {
-  if length > (@max_length else length) { return }
+  if not @options.allows_length(length) { return }
   candidate = @assess(model, Hole { first, toward, length, is_vent: true }) else return
   down = @down
   @candidates.push(candidate, (a, b) => a.rank(down) < b.rank(down))

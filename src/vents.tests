@@ -6,7 +6,7 @@ import ./samples { Filling, ShortLimit, at, draw, filled_box, random_hollow_mode
 
 // Returns the vents of the plan with the bottom down, as their first cubes, directions and lengths.
 fn vents_in(lines: [Str], max_length: Int? = none) -> List<(Point, Side, Int)> {
-  plan(draw(lines), :bottom, max_length, with_vents: true)
+  plan(draw(lines), :bottom, Options { max_length, with_vents: true })
     .filter(hole => hole.is_vent)
     .map(vent => (vent.first, vent.toward, vent.length))
 }
@@ -40,7 +40,8 @@ test "no vent is made where it would fill with resin" {
 test "holes and vents take turns for as long as each makes another possible" {
   wall = "VVVVVVVVVV VVVVVVVVVV VVVVVVVVVV"
   model = draw([wall, "VVVVVVVVVV .##.###.#V VVVV#VVV#V", wall])
-  expect plan(model, :bottom, 2, with_vents: true).map(hole => (hole.first.column, hole.is_vent))
+  expect plan(model, :bottom, Options { max_length: 2, with_vents: true })
+      .map(hole => (hole.first.column, hole.is_vent))
     == [(2, false), (4, true), (6, false), (8, true)]
   check_plan(model, :bottom, 2)
 }
@@ -74,8 +75,8 @@ fn best_drains(shape: Shape, down: Side, max_length: Int?) -> List<List<Point>> 
 fn check_plan(model: Model, down: Side, max_length: Int?, is_wide: Bool = false) {
   shape = plain.shape_of(model)
   lowest = pockets.find(model, drainage.trapped_cells(model, down), down).map(found => found.lowest)
-  planned = plan(model, down, max_length, with_vents: true, is_wide: is_wide)
-  without_vents = plan(model, down, max_length, is_wide: is_wide)
+  planned = plan(model, down, Options { max_length, with_vents: true, is_wide })
+  without_vents = plan(model, down, Options { max_length, is_wide })
   expect planned.first_items(without_vents.size) == without_vents
 
   var drains = List<Point>(), vents = List<Point>(), is_venting = false
@@ -126,13 +127,14 @@ test "the same holds for many models, with each side down" {
 test "a vent isn't widened, and keeps clear of the cubes that widen a hole" {
   wall = "VVVVVVV VVVVVVV VVVVVVV"
   model = draw([wall, "V####VV V...VVV VVVVVVV", wall])
-  expect plan(model, :bottom, none, with_vents: true).map(hole => hole.cubes())
+  expect plan(model, :bottom, Options { with_vents: true }).map(hole => hole.cubes())
     == [[at(1, 1, 0)], [at(3, 1, 0)]]
-  expect plan(model, :bottom, none, with_vents: true, is_wide: true).map(hole => hole.cubes())
+  expect plan(model, :bottom, Options { with_vents: true, is_wide: true }).map(hole => hole.cubes())
     == [[at(1, 1, 0), at(2, 1, 0)]]
 
   longer = draw([wall, "V#####V V....VV VVVVVVV", wall])
-  expect plan(longer, :bottom, none, with_vents: true, is_wide: true).map(hole => hole.cubes())
+  expect plan(longer, :bottom, Options { with_vents: true, is_wide: true })
+      .map(hole => hole.cubes())
     == [[at(1, 1, 0), at(2, 1, 0)], [at(4, 1, 0)]]
 }
 
@@ -155,7 +157,7 @@ test "the same holds for wide holes in many models, with each side down" {
 test "planning with vents asks for at most 375 bytes a cell, whatever is inside the model" {
   model = filled_box(each(Filling.all), u64(each(0..6)))
   for down in [Side.bottom, Side.top, Side.left] {
-    expect sim.bytes_allocated(() => { _ = plan(model, down, none, with_vents: true) })
+    expect sim.bytes_allocated(() => { _ = plan(model, down, Options { with_vents: true }) })
       <= 375 * model.bounds().volume()
   }
 }
