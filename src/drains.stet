@@ -18,9 +18,9 @@ part drains_proofs
 
 pub type DrainFinder {
   candidates: Heap<Candidate> = Heap(),
-  // The first cubes of the trails. They're kept from one of the planner's rounds to the next,
-  // because vents are cut between rounds, and the holes that those make possible are found by the
-  // trails alone. A cube whose liquid has drained does no harm here, since nothing grows from it.
+  // The first cubes of the trails. They're kept when one of the planner's rounds ends, because
+  // vents are cut between rounds, and the trails find the holes that those make possible without a
+  // new look at every wall. A cube whose liquid has drained may stay, since nothing grows from it.
   started: CellSet,
   // The rest of the trails: for each side, the later cubes that a hole toward it has gone on from.
   grown_through: List<CellSet>,

@@ -138,6 +138,10 @@ proof fn is_refused(draft: Draft, hole: Hole) {
       length: hole.length - holes.steps_to(hole.first, hole.toward, later),
     }
 
+    prove every cube: Point {
+      rest.ends_at(cube) == hole.ends_at(cube) and if rest.removes(cube) { hole.removes(cube) }
+    }
+
     rest_is_safe(draft.model, hole, rest, holder)
     is_refused(draft, rest)
   }
