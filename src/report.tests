@@ -6,6 +6,8 @@ fn numbers(line: Str) -> List<Int> {
   line.words().filter_map(word => word.trim_chars(ascii_set(".,")).to_int())
 }
 
+fn hole_lines(report: Str) -> List<Str> { report.lines().filter(line => line.contains(". Cut ")) }
+
 // Returns the direction that a line of the list of holes gives.
 fn direction(line: Str) -> Side {
   Side.all.first_where(side => line.contains("toward the {side.name} "))
@@ -57,34 +59,103 @@ fn check_resin(report: Str, words: Str, shape: Shape, down: Side) {
   expect unlisted.is_empty()
 }
 
-// Follows the report as a user would, on the plain version, and checks all that it says.
-fn check_report(model: Model, down: Side, max_length: Int?) {
-  report = write(model, down, Options { max_length })
-  before = plain.shape_of(model)
-  check_resin(report, "Printed with its {down.name} down", before, down)
-
-  var shape = before
-  hole_lines = report.lines().filter(line => line.contains(". Cut "))
-  for index, line in hole_lines {
-    cubes = cubes_to_cut(line)
-    expect numbers(line)[0] == index + 1 and cubes.size <= (max_length else cubes.size)
-    expect cubes.all(cube => shape.cubes.has(cube) and not shape.visible.has(cube))
-    expect shape.stays_whole(cubes)
-    rise = plain.height(next_toward(cubes[0], direction(line)), down) - plain.height(cubes[0], down)
-    expect (rise, kind(line)) is (-1, some("downward")) | (0, some("sideways"))
-    shape = shape.without(cubes)
+// Returns what should follow the parentheses in the line for a hole that's about to be cut.
+// `along` is the cubes that widening should take, and `further` is those that it can.
+fn plain_ending(shape: Shape, row: [Point], along: [Point], further: [Point]) -> Text {
+  var ending: Text = if further.is_empty() { "." } else { ", and {further.size} more to widen it." }
+  kept = along.count(cube => not further.has(cube))
+  if kept > 0 {
+    ending.add(" Still narrow: {kept} {if kept == 1 { "cube" } else { "cubes" }} must stay.")
   }
 
+  if not shape.can_drill(row) { ending.add(" No drill reaches it: cut it before printing.") }
+  ending
+}
+
+// The cubes that a user has cut, with those that widen a hole among the drains.
+type Made { drains: List<Point> = [], vents: List<Point> = [] }
+
+// Makes the holes and vents in the listed order, and checks each line against the model as it then
+// stands.
+fn follow_holes(report: Str, before: Shape, down: Side, options: Options) -> Made {
+  var made = Made {}
+  for index, line in hole_lines(report) {
+    shape = before.without(made.drains + made.vents)
+    (start, ending) = line.cut(')')
+    (row, toward) = (cubes_to_cut(start), direction(line))
+    expect numbers(start)[0] == index + 1 and row.size <= (options.max_length else row.size)
+    expect row.all(cube => shape.cubes.has(cube) and not shape.visible.has(cube))
+    expect shape.stays_whole(row)
+    if kind(line) == "vent" {
+      expect options.with_vents and ending == plain_ending(shape, row, [], [])
+      made.vents.extend(row)
+      continue
+    }
+
+    rise = plain.height(next_toward(row[0], toward), down) - plain.height(row[0], down)
+    expect (rise, kind(line)) is (-1, some("downward")) | (0, some("sideways"))
+    var along = List<Point>(), further = List<Point>()
+    if options.is_wide {
+      along = shape.cubes_along(row, toward, down)
+      further = shape.widening(row, toward, down)
+    }
+
+    expect ending == plain_ending(shape, row, along, further)
+    made.drains.extend(row + further)
+  }
+
+  made
+}
+
+// Checks that just these chambers are listed as having no vent, in the order of the first list.
+fn check_unvented(report: Str, unvented: [Set<Point>]) {
+  if unvented.is_empty() {
+    expect not report.contains("No vent")
+    return
+  }
+
+  expected = pockets_after(report, "Printed with").filter(line => {
+    [_, layer, row, column] = numbers(line) else panic("a pocket has four numbers")
+    unvented.any(chamber => chamber.has(at(column - 1, row - 1, layer - 1)))
+  })
+
+  expect pockets_after(report, "No vent can be made for:") == expected
+}
+
+// Follows the report as a user would, on the plain version. Whatever the options, it checks the
+// resin before and after, each hole's line with its warnings, the unvented chambers, and this
+// side's row of the table.
+fn check_report(model: Model, down: Side, options: Options = Options {}) {
+  report = write(model, down, options)
+  before = plain.shape_of(model)
   trapped = before.trapped(down)
-  if not trapped.is_empty() { check_resin(report, "Recounted", shape, down) }
+  check_resin(report, "Printed with its {down.name} down", before, down)
+
+  made = follow_holes(report, before, down, options)
+  after = before.without(made.drains + made.vents)
+  if not trapped.is_empty() { check_resin(report, "Recounted", after, down) }
+
+  unvented: List<Set<Point>> = if options.with_vents {
+    before.unvented(made.drains, made.vents, down)
+  } else {
+    []
+  }
+
+  check_unvented(report, unvented)
 
   chambers = before.chambers().size
-  cups = plain.groups(trapped).size - chambers
-  cut = before.cubes.size - shape.cubes.size
+  var figures: List<Int> = [
+    chambers,
+    plain.groups(trapped).size - chambers,
+    trapped.size,
+    hole_lines(report).size,
+    before.cubes.size - after.cubes.size,
+    after.trapped(down).size,
+  ]
+  if options.with_vents { figures.push(unvented.size) }
   row = report.lines().first_where(line => line.starts_with(down.name))
     else panic("a side has a row")
-  expect numbers(row)
-    == [chambers, cups, trapped.size, hole_lines.size, cut, shape.trapped(down).size]
+  expect numbers(row) == figures
 }
 
 test "a user who follows the printed holes does no harm, and gets the printed figures" (
@@ -92,47 +163,12 @@ test "a user who follows the printed holes does no harm, and gets the printed fi
   down: Side,
   max_length: ShortLimit?,
 ) {
-  check_report(random_model(seed), down, max_length)
+  check_report(random_model(seed), down, Options { max_length })
 }
 
-test "the same holds for many models, with each side down" {
+test "the printed holes and figures are right in many models, with each side down" {
   down = each(Side.all)
-  for seed in 0..10 { check_report(random_model(u64(seed)), down, none) }
-}
-
-// Follows a report that has vents, and then plugs the drain holes.
-fn check_vents(model: Model, down: Side, max_length: Int?) {
-  report = write(model, down, Options { max_length, with_vents: true })
-  before = plain.shape_of(model)
-  var drains = List<Point>(), vents = List<Point>()
-  hole_lines = report.lines().filter(line => line.contains(". Cut "))
-  for index, line in hole_lines {
-    (shape, cubes) = (before.without(drains + vents), cubes_to_cut(line))
-    expect numbers(line)[0] == index + 1 and cubes.size <= (max_length else cubes.size)
-    expect cubes.all(cube => shape.cubes.has(cube) and not shape.visible.has(cube))
-    expect shape.stays_whole(cubes)
-    if kind(line) == "vent" { vents.extend(cubes) } else { drains.extend(cubes) }
-  }
-
-  after = before.without(drains + vents)
-  if not before.trapped(down).is_empty() { check_resin(report, "Recounted", after, down) }
-
-  unvented = before.unvented(drains, vents, down)
-  row = report.lines().first_where(line => line.starts_with(down.name))
-    else panic("a side has a row")
-  expect numbers(row)[3..]
-    == [hole_lines.size, drains.size + vents.size, after.trapped(down).size, unvented.size]
-  if unvented.is_empty() {
-    expect not report.contains("No vent")
-    return
-  }
-
-  expected = pockets_after(report, "Printed with").filter(line => {
-    [_, layer, lowest_row, column] = numbers(line) else panic("a pocket has four numbers")
-    unvented.any(chamber => chamber.has(at(column - 1, lowest_row - 1, layer - 1)))
-  })
-
-  expect pockets_after(report, "No vent can be made for:") == expected
+  for seed in 0..10 { check_report(random_model(u64(seed)), down) }
 }
 
 test "a user who follows the printed vents does no harm, and is told of each unvented chamber" (
@@ -140,7 +176,35 @@ test "a user who follows the printed vents does no harm, and is told of each unv
   down: Side,
   max_length: ShortLimit?,
 ) {
-  check_vents(random_hollow_model(seed), down, max_length)
+  check_report(random_hollow_model(seed), down, Options { max_length, with_vents: true })
+}
+
+test "each wide hole's line gives its row, and the number of cubes that can be cut beside it" (
+  seed: u64,
+  down: Side,
+  max_length: ShortLimit?,
+) {
+  check_report(random_hollow_model(seed), down, Options { max_length, is_wide: true })
+}
+
+test "a line warns of just what a user would find on making the holes in order" (
+  seed: u64,
+  down: Side,
+  max_length: ShortLimit?,
+  with_vents: Bool,
+  is_wide: Bool,
+) {
+  options = Options { max_length, with_vents, is_wide }
+  check_report(random_hollow_model(seed), down, options)
+  check_report(random_model(seed), down, options)
+}
+
+test "the warnings are right in many models, with each side down" {
+  down = each(Side.all)
+  for seed in 0..10 {
+    options = Options { with_vents: true, is_wide: seed % 2 == 0 }
+    check_report(random_hollow_model(u64(seed)), down, options)
+  }
 }
 
 test "a hole is called downward or sideways by how the model stands on the printer" {
@@ -159,7 +223,7 @@ test "resin that's walled in by loose cubes is blamed on losing a piece" {
 // Each cut that would drain more has to do one of the things that the report warns of.
 fn check_reasons(model: Model, down: Side, max_length: Int?) {
   report = write(model, down, Options { max_length })
-  made = report.lines().filter(line => line.contains(". Cut ")).flat_map(line => cubes_to_cut(line))
+  made = hole_lines(report).flat_map(line => cubes_to_cut(line))
   shape = plain.shape_of(model).without(made)
   for cut in Shape { ..shape, visible: Set() }.draining_cuts(down) {
     remains =
@@ -200,80 +264,4 @@ test "the table is the same for any side down, and marks the side whose plan is 
 
   expect marked == [outcomes.best(outcomes.compare(model)).down]
   expect report == write(model, marked[0])
-}
-
-// Returns what should follow the parentheses in the line for a hole that's about to be cut.
-// `along` is the cubes that widening should take, and `further` is those that it can.
-fn plain_ending(shape: Shape, row: [Point], along: [Point], further: [Point]) -> Text {
-  var ending: Text = if further.is_empty() { "." } else { ", and {further.size} more to widen it." }
-  kept = along.count(cube => not further.has(cube))
-  if kept > 0 {
-    ending.add(" Still narrow: {kept} {if kept == 1 { "cube" } else { "cubes" }} must stay.")
-  }
-
-  if not shape.can_drill(row) { ending.add(" No drill reaches it: cut it before printing.") }
-  ending
-}
-
-test "each wide hole's line gives its row, and the number of cubes that can be cut beside it" (
-  seed: u64,
-  down: Side,
-  max_length: ShortLimit?,
-) {
-  model = random_hollow_model(seed)
-  report = write(model, down, Options { max_length, is_wide: true })
-  before = plain.shape_of(model)
-  var shape = before
-  hole_lines = report.lines().filter(line => line.contains(". Cut "))
-  for line in hole_lines {
-    (start, ending) = line.cut(')')
-    row = cubes_to_cut(start)
-    along = shape.cubes_along(row, direction(line), down)
-    further = shape.widening(row, direction(line), down)
-    expect ending == plain_ending(shape, row, along, further)
-    shape = shape.without(row + further)
-  }
-
-  if not before.trapped(down).is_empty() { check_resin(report, "Recounted", shape, down) }
-
-  figures =
-    report.lines().first_where(line => line.starts_with(down.name)) else panic("a side has a row")
-  expect numbers(figures)[3..]
-    == [hole_lines.size, before.cubes.size - shape.cubes.size, shape.trapped(down).size]
-}
-
-// Makes the holes and vents in the listed order, and sees what each line should have warned of.
-fn check_warnings(model: Model, down: Side, max_length: Int?, with_vents: Bool, is_wide: Bool) {
-  var shape = plain.shape_of(model)
-  report = write(model, down, Options { max_length, with_vents, is_wide })
-  for line in report.lines().filter(line => line.contains(". Cut ")) {
-    (start, ending) = line.cut(')')
-    row = cubes_to_cut(start)
-    var along = List<Point>(), further = List<Point>()
-    if is_wide and kind(line) != "vent" {
-      along = shape.cubes_along(row, direction(line), down)
-      further = shape.widening(row, direction(line), down)
-    }
-
-    expect ending == plain_ending(shape, row, along, further)
-    shape = shape.without(row + further)
-  }
-}
-
-test "a line warns of just what a user would find on making the holes in order" (
-  seed: u64,
-  down: Side,
-  max_length: ShortLimit?,
-  with_vents: Bool,
-  is_wide: Bool,
-) {
-  check_warnings(random_hollow_model(seed), down, max_length, with_vents, is_wide)
-  check_warnings(random_model(seed), down, max_length, with_vents, is_wide)
-}
-
-test "the warnings are right in many models, with each side down" {
-  down = each(Side.all)
-  for seed in 0..10 {
-    check_warnings(random_hollow_model(u64(seed)), down, none, true, seed % 2 == 0)
-  }
 }
