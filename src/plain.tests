@@ -171,10 +171,18 @@ fn moves(point: Point, down: Side) -> List<Point> {
 
 // The lowest cut should be made first, then the shortest, and then one that points down. Ties go to
 // the earliest in the file, and then to the table's earliest direction.
-pub fn Cut.priority(self, down: Side) -> List<Int> {
+fn Cut.priority(self, down: Side) -> List<Int> {
   first = @cubes[0]
   preferences: List<Int> = [height(@inlet, down), @cubes.size, Int(@toward != down)]
   preferences + [first.layer, first.row, first.column, Int(@toward)]
+}
+
+// Returns the best drain hole that's allowed.
+pub fn Shape.best_drain(self, down: Side, max_length: Int?) -> Cut? {
+  @draining_cuts(down)
+    .filter(cut => cut.cubes.size <= (max_length else cut.cubes.size))
+    .sorted_by(cut => cut.priority(down))
+    .first_where(cut => @stays_whole(cut.cubes))
 }
 
 // A row of cubes, the side that it points to, and its rank among vents, where the least is best.

@@ -1,6 +1,7 @@
 import sim
 import ./geometry { Point }
-import ./plain { Cut, Shape }
+import ./plain
+import ./replay { check_plan }
 import ./samples { Filling, ShortLimit, at, draw, filled_box, random_hollow_model, random_model }
 
 // Returns the hole that leads straight away from a trapped cell.
@@ -136,66 +137,40 @@ test "a hole ends where it breaks out, and doesn't go on as a groove along the s
   expect cubes_cut(model, each(none, 1)) == [[at(2, 1, 1)]]
 }
 
-// Replays a plan on the plain version, which finds every hole that's allowed at each step.
-fn check_plan(model: Model, down: Side, max_length: Int?, is_wide: Bool = false) {
-  var shape = plain.shape_of(model)
-  for hole in plan(model, down, Options { max_length, is_wide }) {
-    cuts = shape.draining_cuts(down)
-    matches = cuts.filter(cut => cut.cubes == hole.row() and cut.toward == hole.toward)
-    made = matches.min_by(cut => cut.priority(down)) else panic("the hole drains nothing")
-    expect may_cut(shape, made, max_length)
-    for better in cuts.filter(cut => cut.priority(down) < made.priority(down)) {
-      expect not may_cut(shape, better, max_length)
-    }
-
-    if hole.length == 1 { expect hole.toward == shape.way_out(hole.first, down) }
-    further: List<Point> = if is_wide { shape.widening(made.cubes, hole.toward, down) } else { [] }
-    expect Set.of(hole.widening) == Set.of(further)
-    shape = shape.without(made.cubes + further)
-    expect not shape.trapped(down).has(made.inlet)
-  }
-
-  for cut in shape.draining_cuts(down) { expect not may_cut(shape, cut, max_length) }
-}
-
-fn may_cut(shape: Shape, cut: Cut, max_length: Int?) -> Bool {
-  cut.cubes.size <= (max_length else cut.cubes.size) and shape.stays_whole(cut.cubes)
-}
-
 test "each hole is the best that's allowed and drains its inlet, and no allowed hole is left" (
   seed: u64,
   down: Side,
   max_length: ShortLimit?,
 ) {
-  check_plan(random_model(seed), down, max_length)
+  check_plan(random_model(seed), down, Options { max_length })
 }
 
 // A quick run may draw only a few models for the test above, and those may need no holes.
 test "the same holds for many models, with each side down" {
   down = each(Side.all)
-  for seed in 0..40 { check_plan(random_model(u64(seed)), down, none) }
+  for seed in 0..40 { check_plan(random_model(u64(seed)), down) }
 }
 
 test "a hole that's refused at first is made once another has made it safe" {
   // A search found these models.
-  check_plan(random_model(1173), :right, none)
-  check_plan(random_model(13549), :top, none)
+  check_plan(random_model(1173), :right)
+  check_plan(random_model(13549), :top)
 
   // In these, it has to come before a hole that's higher up.
-  check_plan(random_model(5434), :bottom, none)
-  check_plan(random_model(20226), :front, none)
-  check_plan(random_model(29445), :right, none)
+  check_plan(random_model(5434), :bottom)
+  check_plan(random_model(20226), :front)
+  check_plan(random_model(29445), :right)
 }
 
 test "the order holds where a growing hole meets other resin, or another hole" {
   // A search found these models. In the first, the hole passes under higher resin.
-  check_plan(random_model(404), :right, none)
+  check_plan(random_model(404), :right)
 
   // Another hole gives it a way out.
-  check_plan(random_model(1814), :bottom, none)
+  check_plan(random_model(1814), :bottom)
 
   // Another hole drains its lowest inlet, but not the one above it.
-  check_plan(random_model(74251), :bottom, none)
+  check_plan(random_model(74251), :bottom)
 }
 
 test "a hole that takes several turns to grow ends at the nearest hole that's made beside it" {
@@ -226,14 +201,14 @@ test "each wide hole is the best that's allowed once the earlier ones are widene
   down: Side,
   max_length: ShortLimit?,
 ) {
-  check_plan(random_model(seed), down, max_length, is_wide: true)
-  check_plan(random_hollow_model(seed), down, max_length, is_wide: true)
+  check_plan(random_model(seed), down, Options { max_length, is_wide: true })
+  check_plan(random_hollow_model(seed), down, Options { max_length, is_wide: true })
 }
 
 test "the same holds for wide holes in many models, with each side down" {
   down = each(Side.all)
   for seed in 0..20 {
-    check_plan(random_model(u64(seed)), down, none, is_wide: true)
+    check_plan(random_model(u64(seed)), down, Options { is_wide: true })
   }
 }
 

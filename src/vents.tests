@@ -1,7 +1,6 @@
 import sim
-import ./drainage
-import ./plain { Shape }
 import ./planner { plan }
+import ./replay { check_plan }
 import ./samples { Filling, ShortLimit, at, draw, filled_box, random_hollow_model, random_model }
 
 // Returns the vents of the plan with the bottom down, as their first cubes, directions and lengths.
@@ -43,7 +42,7 @@ test "holes and vents take turns for as long as each makes another possible" {
   expect plan(model, :bottom, Options { max_length: 2, with_vents: true })
       .map(hole => (hole.first.column, hole.is_vent))
     == [(2, false), (4, true), (6, false), (8, true)]
-  check_plan(model, :bottom, 2)
+  check_plan(model, :bottom, Options { max_length: 2, with_vents: true })
 }
 
 test "the order holds where several vents come between two runs of drain holes" {
@@ -58,56 +57,8 @@ test "the order holds where several vents come between two runs of drain holes" 
       "VVVVVV V#VVVV VVVVVV",
     ]),
     :front,
-    none,
+    Options { with_vents: true },
   )
-}
-
-// Returns the drain holes that have the priority of the best allowed one. Some may split the model.
-fn best_drains(shape: Shape, down: Side, max_length: Int?) -> List<List<Point>> {
-  cuts = shape.draining_cuts(down)
-    .filter(cut => cut.cubes.size <= (max_length else cut.cubes.size))
-    .sorted_by(cut => cut.priority(down))
-  best = cuts.first_where(cut => shape.stays_whole(cut.cubes)) else return []
-  cuts.filter(cut => cut.priority(down) == best.priority(down)).map(cut => cut.cubes)
-}
-
-// Replays a plan on the plain version, which finds every hole and vent that's allowed at each step.
-fn check_plan(model: Model, down: Side, max_length: Int?, is_wide: Bool = false) {
-  shape = plain.shape_of(model)
-  lowest = pockets.find(model, drainage.trapped_cells(model, down), down).map(found => found.lowest)
-  planned = plan(model, down, Options { max_length, with_vents: true, is_wide })
-  without_vents = plan(model, down, Options { max_length, is_wide })
-  expect planned.first_items(without_vents.size) == without_vents
-
-  var drains = List<Point>(), vents = List<Point>(), is_venting = false
-  for index in 0..=planned.size {
-    next_drains = best_drains(shape.without(drains + vents), down, max_length)
-    next_vent = shape.best_vent(drains, vents, lowest, down, max_length)
-
-    // Each kind goes on until none is allowed.
-    is_venting = next_vent is not none and (is_venting or next_drains.is_empty())
-    hole = planned.get(index) else {
-      expect next_vent is none and next_drains.is_empty()
-      return
-    }
-
-    expect hole.is_vent == is_venting
-    if is_venting {
-      expect hole.cubes() == next_vent?.cubes and hole.toward == next_vent?.toward
-      vents.extend(hole.cubes())
-    } else {
-      drilled = shape.without(drains + vents)
-      expect next_drains.has(hole.row()) and drilled.stays_whole(hole.row())
-      further: List<Point> = if is_wide {
-        drilled.widening(hole.row(), hole.toward, down)
-      } else {
-        []
-      }
-
-      expect Set.of(hole.widening) == Set.of(further)
-      drains.extend(hole.cubes())
-    }
-  }
 }
 
 test "each hole and vent is the best that's allowed in its turn, and none is left" (
@@ -115,13 +66,15 @@ test "each hole and vent is the best that's allowed in its turn, and none is lef
   down: Side,
   max_length: ShortLimit?,
 ) {
-  check_plan(random_hollow_model(seed), down, max_length)
-  check_plan(random_model(seed), down, max_length)
+  check_plan(random_hollow_model(seed), down, Options { max_length, with_vents: true })
+  check_plan(random_model(seed), down, Options { max_length, with_vents: true })
 }
 
 test "the same holds for many models, with each side down" {
   down = each(Side.all)
-  for seed in 0..10 { check_plan(random_hollow_model(u64(seed)), down, none) }
+  for seed in 0..10 {
+    check_plan(random_hollow_model(u64(seed)), down, Options { with_vents: true })
+  }
 }
 
 test "a vent isn't widened, and keeps clear of the cubes that widen a hole" {
@@ -143,13 +96,14 @@ test "each wide hole and each vent is the best that's allowed in its turn, and n
   down: Side,
   max_length: ShortLimit?,
 ) {
-  check_plan(random_hollow_model(seed), down, max_length, is_wide: true)
+  options = Options { max_length, with_vents: true, is_wide: true }
+  check_plan(random_hollow_model(seed), down, options)
 }
 
 test "the same holds for wide holes in many models, with each side down" {
   down = each(Side.all)
   for seed in 0..10 {
-    check_plan(random_hollow_model(u64(seed)), down, none, is_wide: true)
+    check_plan(random_hollow_model(u64(seed)), down, Options { with_vents: true, is_wide: true })
   }
 }
 
