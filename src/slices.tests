@@ -47,25 +47,37 @@ test "layers that look the same aren't merged across one that's left out" {
   expect titles == ["Layer 2", "Layer 4"]
 }
 
-test "the slices show every cell of resin and every cube that's cut" (seed: u64, down: Side) {
-  outcome = Outcome(samples.random_model(seed), down)
-  var layers = 0, before = 0, after = 0, cut = 0
+// A layer's rows, as they're drawn before and after drilling. One that's left out has none.
+type DrawnLayer { before: List<Text> = [], after: List<Text> = [] }
+
+// Draws the slices, and reads them back as one for each layer of the model.
+fn read_back(outcome: Outcome) -> List<DrawnLayer> {
+  var layers = List.filled(outcome.before.model.bounds().layers, DrawnLayer {}), first = 0, last = 0
   for line in draw(outcome).lines()[2..] {
     match line.words().list() {
       [] | ["before", "after"] => {}
-      ["Layer", _] => layers = 1
-      ["Layers", first, "to", last] => layers = number(last) - number(first) + 1
-      [left, right] => {
-        before += left.count("~") * layers
-        after += right.count("~") * layers
-        cut += right.count("o") * layers
+      ["Layer", only] => (first, last) = (number(only), number(only))
+      ["Layers", from, "to", to] => (first, last) = (number(from), number(to))
+      [left, right] => for edit layer in layers[first - 1..last] {
+        layer.before.push(left)
+        layer.after.push(right)
       }
       else => panic("an unexpected line")
     }
   }
 
-  expect (before, after) == (outcome.before.volume(), outcome.after.volume())
-  expect cut == outcome.cubes_cut()
+  layers
+}
+
+fn number(text: Str) -> Int { text.to_int() else panic("a layer's number") }
+
+test "the slices show every cell of resin and every cube that's cut" (seed: u64, down: Side) {
+  outcome = Outcome(samples.random_model(seed), down)
+  drawn = read_back(outcome)
+  before = drawn.flat_map(layer => layer.before).join("")
+  after = drawn.flat_map(layer => layer.after).join("")
+  expect (before.count("~"), after.count("~")) == (outcome.before.volume(), outcome.after.volume())
+  expect after.count("o") == outcome.cubes_cut()
 }
 
 // Returns a layer's rows as they should be drawn.
@@ -86,51 +98,29 @@ fn plain_rows(shape: Shape, cut: [Point], down: Side, bounds: Bounds, layer: Int
 test "each cell of a slice is drawn in its place in the file" (seed: u64, down: Side) {
   model = samples.random_model(seed)
   outcome = Outcome(model, down, Options { is_wide: each(false, true) })
-  var drawn = List.filled(model.bounds().layers, List<(Text, Text)>()), first = 0, last = 0
-  for line in draw(outcome).lines()[2..] {
-    match line.words().list() {
-      [] | ["before", "after"] => {}
-      ["Layer", only] => (first, last) = (number(only), number(only))
-      ["Layers", from, "to", to] => (first, last) = (number(from), number(to))
-      [left, right] => for edit rows in drawn[first - 1..last] { rows.push((left, right)) }
-      else => panic("an unexpected line")
-    }
-  }
-
   shape = plain.shape_of(model)
-  for layer, rows in drawn {
+  cut = outcome.holes.flat_map(hole => hole.cubes())
+  for layer, drawn in read_back(outcome) {
     before = plain_rows(shape, [], down, model.bounds(), layer)
-    after =
-      plain_rows(shape, outcome.holes.flat_map(hole => hole.cubes()), down, model.bounds(), layer)
+    after = plain_rows(shape, cut, down, model.bounds(), layer)
     if before.any(row => row.has('~')) or after.any(row => row.has('o')) {
-      expect rows.map(row => row.0) == before and rows.map(row => row.1) == after
+      expect drawn == DrawnLayer { before, after }
     } else {
-      expect rows.is_empty()
+      expect drawn == DrawnLayer {}
     }
   }
 }
 
 test "the slices show every cube of a vent, and only those, as a vent" (seed: u64, down: Side) {
   outcome = Outcome(samples.random_hollow_model(seed), down, Options { with_vents: true })
-  var drawn = Set<Point>(), first = 0, last = 0, row = 0
-  for line in draw(outcome).lines()[2..] {
-    match line.words().list() {
-      [] | ["before", "after"] => row = 0
-      ["Layer", only] => (first, last) = (number(only), number(only))
-      ["Layers", from, "to", to] => (first, last) = (number(from), number(to))
-      [_, right] => {
-        for column, symbol in right.bytes {
-          if symbol != '*' { continue }
-          for layer in first - 1..last { drawn.add(Point { column, row, layer }) }
-        }
-
-        row += 1
+  var shown = Set<Point>()
+  for layer, drawn in read_back(outcome) {
+    for row, symbols in drawn.after {
+      for column, symbol in symbols.bytes {
+        if symbol == '*' { shown.add(Point { column, row, layer }) }
       }
-      else => panic("an unexpected line")
     }
   }
 
-  expect drawn == Set.of(outcome.holes.filter(cut => cut.is_vent).flat_map(cut => cut.cubes()))
+  expect shown == Set.of(outcome.holes.filter(cut => cut.is_vent).flat_map(cut => cut.cubes()))
 }
-
-fn number(text: Str) -> Int { text.to_int() else panic("a layer's number") }
