@@ -22,14 +22,32 @@ pub fn at(column: Int, row: Int, layer: Int) -> Point { Point { column, row, lay
 pub fn random_model(seed: u64) -> Model {
   var rng = random.new(seed)
   bounds = Bounds { columns: rng.between(3, 6), rows: rng.between(3, 6), layers: rng.between(2, 6) }
-  percent_solid = rng.between(45, 90)
-  percent_visible = [0, 15, 40, 70][rng.below(4)]
+  solid = rng.between(45, 90)
+  visible = [0, 15, 40, 70][rng.below(4)]
+  scatter_cubes(edit rng, bounds, Percentages { solid_inside: solid, solid_skin: solid, visible })
+}
+
+// Returns a small model with a nearly closed skin, so that it usually has several sealed chambers.
+pub fn random_hollow_model(seed: u64) -> Model {
+  var rng = random.new(seed)
+  bounds = Bounds { columns: rng.between(4, 7), rows: rng.between(3, 6), layers: rng.between(3, 6) }
+  solid_inside = rng.between(55, 85)
+  solid_skin = [75, 95, 100][rng.below(3)]
+  visible = [0, 20, 40, 60][rng.below(4)]
+  scatter_cubes(edit rng, bounds, Percentages { solid_inside, solid_skin, visible })
+}
+
+// How likely a cell is to have a cube, and a cube to be visible.
+type Percentages { solid_inside: Int, solid_skin: Int, visible: Int }
+
+fn scatter_cubes(edit rng: random.Rng, bounds: Bounds, percent: Percentages) -> Model {
   var model = Model(bounds)
   for layer in 0..bounds.layers {
     for row in 0..bounds.rows {
       for column in 0..bounds.columns {
-        if rng.below(100) >= percent_solid { continue }
-        model.add_cube(at(column, row, layer), rng.below(100) < percent_visible)
+        point = at(column, row, layer)
+        solid = if bounds.is_on_surface(point) { percent.solid_skin } else { percent.solid_inside }
+        if rng.below(100) < solid { model.add_cube(point, rng.below(100) < percent.visible) }
       }
     }
   }
@@ -37,29 +55,18 @@ pub fn random_model(seed: u64) -> Model {
   model
 }
 
-// Returns a small model with a nearly closed skin, so that it usually has several sealed chambers.
-pub fn random_hollow_model(seed: u64) -> Model {
-  var rng = random.new(seed)
-  bounds = Bounds { columns: rng.between(4, 7), rows: rng.between(3, 6), layers: rng.between(3, 6) }
-  percent_solid_inside = rng.between(55, 85)
-  percent_solid_skin = [75, 95, 100][rng.below(3)]
-  percent_visible = [0, 20, 40, 60][rng.below(4)]
-  var model = Model(bounds)
-  for layer in 0..bounds.layers {
-    for row in 0..bounds.rows {
-      for column in 0..bounds.columns {
-        point = at(column, row, layer)
-        is_skin = bounds.is_on_surface(point)
-        if rng.below(100) >= if is_skin { percent_solid_skin } else { percent_solid_inside } {
-          continue
-        }
-
-        model.add_cube(point, rng.below(100) < percent_visible)
-      }
-    }
-  }
-
-  model
+// Some tests name a seed whose model a search found. They would still pass on another model, so
+// nothing else would notice if the numbers were drawn in another order.
+test "a seed always gives the same model" {
+  expect random_model(1173)
+    == draw(["..V ##. .#. ...", "### ..# #VV #.#", "... ### .#V ..#", "##. #.# #.. ..V"])
+  expect random_hollow_model(0) == draw([
+    "V#V#VV #VV#VV #VVVV#",
+    "VV#V## #V##V# VV#V#V",
+    "VV#VV# VV.V#V V##VV#",
+    "V##### ##.VV# V#VVVV",
+    "VVVVV# #VV### VV##V#",
+  ])
 }
 
 // A limit on a hole's length that's low enough to matter in a random model.
