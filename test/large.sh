@@ -1,20 +1,7 @@
 #!/bin/sh
 # Runs the built program, $PROGRAM, on large models whose answers can be worked out by hand.
 set -e
-
-# Writes a model with $1 cells along each side. $2 is an awk expression for the cell at x, y, z.
-draw() {
-  awk -v n="$1" "BEGIN {
-    for (z = 0; z < n; z++) {
-      for (y = 0; y < n; y++) { row = \"\"; for (x = 0; x < n; x++) row = row ($2); print row }
-      print \"\"
-    }
-  }" > model
-}
-
-expect_line() {
-  tr -s ' ' < report | grep -qxF -- "$1" || { echo "expected '$1' in:"; head -20 report; exit 1; }
-}
+. "$(dirname "$0")/helpers.sh"
 
 # A box whose walls are 5 cubes thick, and hidden only in its right wall.
 draw 200 '(x >= 5 && x < 195 && y >= 5 && y < 195 && z >= 5 && z < 195) ? "." : x >= 195 ? "#" : "V"'
