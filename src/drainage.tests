@@ -25,12 +25,7 @@ test "a notch in the rim lowers the level" {
 }
 
 test "liquid doesn't pass between cubes that meet at an edge or a corner" {
-  six_loose_cubes = draw([
-    "... .#. ...",
-    ".#. #.# .#.",
-    "... .#. ...",
-  ])
-  expect trapped_list(six_loose_cubes, each(Side.all)) == [at(1, 1, 1)]
+  expect trapped_list(draw(samples.six_loose_cubes), each(Side.all)) == [at(1, 1, 1)]
 }
 
 test "liquid doesn't siphon over a wall" {

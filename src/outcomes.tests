@@ -61,7 +61,7 @@ test "the best side is the first of those that the plain version's figures rank 
 }
 
 test "with vents, a side that leaves no chamber unvented beats one that needs fewer holes" {
-  model = draw(["VVVV VVVV VVVV", "V##V V..V VVVV", "V#VV V..V VVVV", "VVVV VVVV VVVV"])
+  model = draw(samples.chamber_over_an_l)
   expect best(compare(model)).down == :bottom
   outcomes = compare(model, Options { with_vents: true })
   expect outcomes.map(outcome => outcome.unvented.size) == [1, 0, 1, 0, 0, 1]

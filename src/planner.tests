@@ -29,7 +29,7 @@ test "a thin wall beats a thick floor" {
 }
 
 test "a longer hole that drains everything beats a shorter one higher up, within the limit" {
-  model = draw(["VVV VVV VVV VVV VVV", "V#V V#V V.V V.# VVV", "VVV VVV VVV VVV VVV"])
+  model = draw(samples.thick_floored_chamber)
   expect plan(model, :bottom, Options { max_length: each(none, 2) })
     == [straight(at(1, 1, 2), :bottom, 2)]
   expect plan(model, :bottom, Options { max_length: 1 }) == [straight(at(1, 1, 3), :right, 1)]

@@ -215,9 +215,8 @@ test "a hole is called downward or sideways by how the model stands on the print
 }
 
 test "resin that's walled in by loose cubes is blamed on losing a piece" {
-  six_loose_cubes = draw(["... .#. ...", ".#. #.# .#.", "... .#. ..."])
-  expect write(six_loose_cubes, none, Options { max_length: each(none, 1) })
-    .contains("remove a whole piece")
+  model = draw(samples.six_loose_cubes)
+  expect write(model, none, Options { max_length: each(none, 1) }).contains("remove a whole piece")
 }
 
 // Each cut that would drain more has to do one of the things that the report warns of.

@@ -17,6 +17,31 @@ pub fn file_of(lines: [Str]) -> Text {
 
 pub fn at(column: Int, row: Int, layer: Int) -> Point { Point { column, row, layer } }
 
+// The files that README.md uses.
+pub const knob: [u8] = embed "../examples/knob.txt"
+pub const stopper: [u8] = embed "../examples/stopper.txt"
+pub const button: [u8] = embed "../examples/button.txt"
+
+// Drawings that the tests of several modules use.
+
+// The cubes meet only at their edges, round one empty cell.
+pub const six_loose_cubes: List<Text> = ["... .#. ...", ".#. #.# .#.", "... .#. ..."]
+
+// The three hidden cubes in its floor have room for a hole and a vent only at the ends of the L.
+pub const chamber_over_an_l: List<Text> = [
+  "VVVV VVVV VVVV",
+  "V##V V..V VVVV",
+  "V#VV V..V VVVV",
+  "VVVV VVVV VVVV",
+]
+
+// It has a hidden floor that's two cubes thick, and one hidden cube in the wall of its upper cell.
+pub const thick_floored_chamber: List<Text> = [
+  "VVV VVV VVV VVV VVV",
+  "V#V V#V V.V V.# VVV",
+  "VVV VVV VVV VVV VVV",
+]
+
 // Returns a small model that's riddled with holes. Some are dense enough to have sealed chambers,
 // and some are sparse enough to have thin necks and loose pieces.
 pub fn random_model(seed: u64) -> Model {
