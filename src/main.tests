@@ -1,6 +1,9 @@
-// These tests run the real main on a simulated machine.
+// These tests run the real main on a simulated machine. whole_reports.tests has more of what it
+// prints.
 import server/scenarios { CommandResult, run_command }
 import ./samples { button, knob, stopper }
+
+with scenarios
 
 // It has a thick hidden floor, a hidden cube in its upper wall, and no lid.
 const jar = "VVV\nV#V\nVVV\n\nVVV\nV#V\nVVV\n\nVVV\nV.V\nVVV\n\nVVV\nV.#\nVVV\n"
@@ -9,7 +12,9 @@ pub fn with_tool(scene: fn()) {
   scenarios.run(main, autostart: false, files: [("bar", "#V.\n"), ("jar", jar)], scene)
 }
 
-test "a model is read from a file, or from standard input" with scenarios {
+// Reading the model
+
+test "a model is read from a file, or from standard input" {
   with_tool(() => {
     expect run_command("bar").stdout
       .starts_with("The model is 3 wide, 1 deep and 1 high, with 2 cubes (1 visible) in 1 piece.\n")
@@ -17,31 +22,19 @@ test "a model is read from a file, or from standard input" with scenarios {
   })
 }
 
-test "a mistake in the model exits with 1, and says where it is" with scenarios {
+test "a comment may come first or last, end a row, or have a blank line beside it" {
+  plain = "VVV\nV#V\nVVV\n\nVVV\nV.V\nVVV\n\nVVV\nVVV\nVVV\n"
+  commented = "; a bead\nVVV\nV#V ; its foot\nVVV\n; the end of the foot\n\nVVV\nV.V\nVVV\n\n"
+    + "; the top\nVVV\nVVV\nVVV\n; the end\n"
   with_tool(() => {
-    for (input, message) in [
-      ("", "the model has no layers"),
-      ("#x", "line 1, column 2: expected #, V or ."),
-      ("#\r#", "line 1, column 2: lines have to end with LF or CR LF, and not CR alone"),
-      ("##\n#", "line 2: this row has 1 cell, but the first has 2"),
-      ("#\n\n#\n#", "line 3: this layer has 2 rows, but the first has 1"),
-      ("###\n#v#\n###\n", "line 2, column 2: expected #, V or ."),
-      ("##\n##\n\n##\n", "line 4: this layer has 1 row, but the first has 2"),
-    ] {
-      expect run_command("-", input: input)
-        == CommandResult { exit_code: 1, stderr: "drain: {message}\n" }
-    }
+    report = run_command("-", input: commented)
+    expect report.exit_code == 0 and report == run_command("-", input: plain)
   })
 }
 
-test "a file that can't be read exits with 2" with scenarios {
-  with_tool(() => {
-    expect run_command("x")
-      == CommandResult { exit_code: 2, stderr: "drain: \"x\": no such file or folder\n" }
-  })
-}
+// The report, and the options that change it
 
-test "the report compares the orientations, and goes on with the best" with scenarios {
+test "the report compares the orientations, and goes on with the best" {
   expected = """
     The model is 3 wide, 3 deep and 4 high, with 34 cubes (31 visible) in 1 piece.
 
@@ -61,7 +54,22 @@ test "the report compares the orientations, and goes on with the best" with scen
   })
 }
 
-test "--down chooses the orientation" with scenarios {
+test "a chamber that's visible all over gets no hole" {
+  expected = """
+    No hole can be made.
+
+    Recounted, the drilled model traps 1 cell of resin:
+      A sealed chamber of 1 cell, lowest at layer 2, row 2, column 2.
+    Any straight hole sideways or down from there to a place that drains would
+    cut a visible cube, split the model or remove a whole piece.
+    """
+  bead = "VVV\nVVV\nVVV\n\nVVV\nV.V\nVVV\n\nVVV\nVVV\nVVV\n"
+  with_tool(() => {
+    expect run_command("-", input: bead).stdout.contains(expected)
+  })
+}
+
+test "--down chooses the orientation" {
   expected = """
     Printed with its bottom down, it traps 2 cells of resin:
       A cup of 2 cells, lowest at layer 3, row 2, column 2.
@@ -76,7 +84,7 @@ test "--down chooses the orientation" with scenarios {
   })
 }
 
-test "--max-length can leave resin behind, and the report says where" with scenarios {
+test "--max-length can leave resin behind, and the report says where" {
   expected = """
     Holes to drill, in this order:
       1. Cut 1 cube from layer 4, row 2, column 3, toward the right (sideways).
@@ -93,22 +101,44 @@ test "--max-length can leave resin behind, and the report says where" with scena
   })
 }
 
-test "a chamber that's visible all over gets no hole" with scenarios {
-  expected = """
-    No hole can be made.
+// Exit codes
 
-    Recounted, the drilled model traps 1 cell of resin:
-      A sealed chamber of 1 cell, lowest at layer 2, row 2, column 2.
-    Any straight hole sideways or down from there to a place that drains would
-    cut a visible cube, split the model or remove a whole piece.
-    """
-  bead = "VVV\nVVV\nVVV\n\nVVV\nV.V\nVVV\n\nVVV\nVVV\nVVV\n"
+test "a mistake in the model exits with 1, and says where it is" {
   with_tool(() => {
-    expect run_command("-", input: bead).stdout.contains(expected)
+    for (input, message) in [
+      ("", "the model has no layers"),
+      ("#x", "line 1, column 2: expected #, V or ."),
+      ("#\r#", "line 1, column 2: lines have to end with LF or CR LF, and not CR alone"),
+      ("##\n#", "line 2: this row has 1 cell, but the first has 2"),
+      ("#\n\n#\n#", "line 3: this layer has 2 rows, but the first has 1"),
+      ("###\n#v#\n###\n", "line 2, column 2: expected #, V or ."),
+      ("##\n##\n\n##\n", "line 4: this layer has 1 row, but the first has 2"),
+    ] {
+      expect run_command("-", input: input)
+        == CommandResult { exit_code: 1, stderr: "drain: {message}\n" }
+    }
   })
 }
 
-test "a wrong command line exits with 2" with scenarios {
+test "layers with only comments between them are refused, and not read as one" {
+  bead = "VVV\nV#V\nVVV\n; next layer\n; the hollow\nVVV\nV.V\nVVV\n; next layer\nVVV\nVVV\nVVV\n"
+  reason = "a comment between rows needs a blank line beside it, or belongs at the end of a row"
+  with_tool(() => {
+    expect run_command("-", input: bead)
+      == CommandResult { exit_code: 1, stderr: "drain: line 4: {reason}\n" }
+    expect run_command("-", input: knob.replace("\n\n", "\n; next layer\n"))
+      == CommandResult { exit_code: 1, stderr: "drain: line 9: {reason}\n" }
+  })
+}
+
+test "a file that can't be read exits with 2" {
+  with_tool(() => {
+    expect run_command("x")
+      == CommandResult { exit_code: 2, stderr: "drain: \"x\": no such file or folder\n" }
+  })
+}
+
+test "a wrong command line exits with 2" {
   with_tool(() => {
     for arguments in ["", "jar --down up", "jar --max-length 0", "jar jar"] {
       refusal = run_command(arguments)
@@ -117,7 +147,7 @@ test "a wrong command line exits with 2" with scenarios {
   })
 }
 
-test "a limit of no cubes is refused, with the reason" with scenarios {
+test "a limit of no cubes is refused, with the reason" {
   with_tool(() => {
     refusal = run_command("bar --max-length 0")
     expect refusal.exit_code == 2 and refusal.stdout == ""
@@ -125,7 +155,9 @@ test "a limit of no cubes is refused, with the reason" with scenarios {
   })
 }
 
-test "the example knob is drained through its foot, and drawn in slices" with scenarios {
+// The examples in README.md
+
+test "the example knob is drained through its foot, and drawn in slices" {
   with_tool(() => {
     report = run_command("-", input: knob).stdout
     expect report.contains(
@@ -138,28 +170,7 @@ test "the example knob is drained through its foot, and drawn in slices" with sc
   })
 }
 
-test "layers with only comments between them are refused, and not read as one" with scenarios {
-  bead = "VVV\nV#V\nVVV\n; next layer\n; the hollow\nVVV\nV.V\nVVV\n; next layer\nVVV\nVVV\nVVV\n"
-  reason = "a comment between rows needs a blank line beside it, or belongs at the end of a row"
-  with_tool(() => {
-    expect run_command("-", input: bead)
-      == CommandResult { exit_code: 1, stderr: "drain: line 4: {reason}\n" }
-    expect run_command("-", input: knob.replace("\n\n", "\n; next layer\n"))
-      == CommandResult { exit_code: 1, stderr: "drain: line 9: {reason}\n" }
-  })
-}
-
-test "a comment may come first or last, end a row, or have a blank line beside it" with scenarios {
-  plain = "VVV\nV#V\nVVV\n\nVVV\nV.V\nVVV\n\nVVV\nVVV\nVVV\n"
-  commented = "; a bead\nVVV\nV#V ; its foot\nVVV\n; the end of the foot\n\nVVV\nV.V\nVVV\n\n"
-    + "; the top\nVVV\nVVV\nVVV\n; the end\n"
-  with_tool(() => {
-    report = run_command("-", input: commented)
-    expect report.exit_code == 0 and report == run_command("-", input: plain)
-  })
-}
-
-test "the example stopper gets a vent through its top, and the knob can't have one" with scenarios {
+test "the example stopper gets a vent through its top, and the knob can't have one" {
   with_tool(() => {
     expect run_command("- --vents --down bottom", input: stopper).stdout
       .contains("  2. Cut 2 cubes from layer 4, row 2, column 3, toward the top (vent).\n")
@@ -169,7 +180,7 @@ test "the example stopper gets a vent through its top, and the knob can't have o
   })
 }
 
-test "the example button's hole is widened, but not through its visible mark" with scenarios {
+test "the example button's hole is widened, but not through its visible mark" {
   with_tool(() => {
     report = run_command("- --wide --down bottom", input: button).stdout
     expect report.contains("bottom            1     0        1      1          9              0\n")
