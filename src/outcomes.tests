@@ -99,7 +99,7 @@ test "vents harm no model, leave no more resin, and open each chamber that isn't
   check_vents_do_no_harm(random_hollow_model(seed), down, max_length)
 }
 
-test "nor do wide holes harm a model, hold resin, or count as vents" (
+test "wide holes harm no model, hold no resin, and don't count as vents" (
   seed: u64,
   down: Side,
   max_length: ShortLimit?,

@@ -89,7 +89,7 @@ test "a low hole is made as soon as it's safe, which saves a hole higher up" {
     == [straight(at(3, 1, 2), :right, 1), straight(at(3, 1, 1), :right, 1)]
 }
 
-test "the same holds for a longer hole, if the part hangs from its first cube" {
+test "a longer hole is made as soon as the part that hangs from its first cube is gone" {
   model = draw([
     "VVVVVV VVVVVV VVVV.. VVV...",
     "VVVVVV V...## V.V.#. #.V...",
@@ -146,7 +146,7 @@ test "each hole is the best that's allowed and drains its inlet, and no allowed 
 }
 
 // A quick run may draw only a few models for the test above, and those may need no holes.
-test "the same holds for many models, with each side down" {
+test "each hole is the best that's allowed in many models, with each side down" {
   down = each(Side.all)
   for seed in 0..40 { check_plan(random_model(u64(seed)), down) }
 }
@@ -205,7 +205,7 @@ test "each wide hole is the best that's allowed once the earlier ones are widene
   check_plan(random_hollow_model(seed), down, Options { max_length, is_wide: true })
 }
 
-test "the same holds for wide holes in many models, with each side down" {
+test "each wide hole is the best that's allowed in many models, with each side down" {
   down = each(Side.all)
   for seed in 0..20 {
     check_plan(random_model(u64(seed)), down, Options { is_wide: true })

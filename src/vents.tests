@@ -70,7 +70,7 @@ test "each hole and vent is the best that's allowed in its turn, and none is lef
   check_plan(random_model(seed), down, Options { max_length, with_vents: true })
 }
 
-test "the same holds for many models, with each side down" {
+test "each hole and vent is the best in its turn in many models, with each side down" {
   down = each(Side.all)
   for seed in 0..10 {
     check_plan(random_hollow_model(u64(seed)), down, Options { with_vents: true })
@@ -100,7 +100,7 @@ test "each wide hole and each vent is the best that's allowed in its turn, and n
   check_plan(random_hollow_model(seed), down, options)
 }
 
-test "the same holds for wide holes in many models, with each side down" {
+test "each wide hole and each vent is the best in its turn in many models, with each side down" {
   down = each(Side.all)
   for seed in 0..10 {
     check_plan(random_hollow_model(u64(seed)), down, Options { with_vents: true, is_wide: true })
