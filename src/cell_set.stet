@@ -89,6 +89,13 @@ pub fn CellSet.complement(self) -> CellSet {
   CellSet { bounds: @bounds, flags: @flags.map(flag => not flag) }
 }
 
+// Returns all the cells, in the order of the model's file.
+pub fn CellSet.list(self) -> List<Point> {
+  claim every point: Point { result.has(point) == @has(point) }
+
+  @filter(_ => true)
+}
+
 // Returns the cells that pass the test, in the order of the model's file.
 pub fn CellSet.filter(self, is_wanted: fn(Point) -> Bool) -> List<Point> {
   claim every point: Point { result.has(point) == (@has(point) and is_wanted(point)) }

@@ -150,7 +150,7 @@ pub fn Draft.wet_walls(self) -> List<Point> {
     }
   }
 
-  walls.filter(_ => true)
+  walls.list()
 }
 
 // Returns the height of the lowest trapped cell that would flow into this cube, if it were cut.

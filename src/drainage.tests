@@ -1,9 +1,7 @@
 import ./plain
 import ./samples { at, draw, random_model }
 
-fn trapped_list(model: Model, down: Side) -> List<Point> {
-  trapped_cells(model, down).filter(_ => true)
-}
+fn trapped_list(model: Model, down: Side) -> List<Point> { trapped_cells(model, down).list() }
 
 test "a cup holds liquid up to its rim, but only when it's upright" {
   cup = draw([

@@ -32,7 +32,7 @@ fn main() -> u8 {
   }
 
   options = Options { max_length: given.max_length, with_vents: given.vents, is_wide: given.wide }
-  text = report.write(model, given.down, options)
+  text = report.compose(model, given.down, options)
   io.write_stdout(text) catch e { return io.report(3, "drain: the report is incomplete: {e}") }
 
   0

@@ -10,14 +10,15 @@ import ./pockets { Pocket }
 import ./slices
 import ./warnings { Warnings }
 
-// Compares the six orientations, and then gives the plan for `down`, or else for the best of them.
-pub fn write(model: Model, down: Side?, options: Options = Options {}) -> Text {
+// Returns the report: a table of the six orientations, and the plan for `down`, or else for the
+// best of them.
+pub fn compose(model: Model, down: Side?, options: Options = Options {}) -> Text {
   all = outcomes.compare(model, options)
   best = outcomes.best(all)
   chosen = all[Int(down else best.down)]
   var sections: List<Text> = [
     describe_model(model),
-    compare(all, best.down, options.with_vents),
+    draw_table(all, best.down, options.with_vents),
     describe_trapped(chosen),
   ]
   if chosen.before.volume() > 0 {
@@ -40,7 +41,7 @@ fn describe_model(model: Model) -> Text {
   "The model is {size}, with {cubes} in {pieces.count(model.cubes).with_noun("piece")}.\n"
 }
 
-fn compare(all: [Outcome], best: Side, with_vents: Bool) -> Text {
+fn draw_table(all: [Outcome], best: Side, with_vents: Bool) -> Text {
   var rows: List<List<Text>> = [
     ["Side down", "Chambers", "Cups", "Trapped", "Holes", "Cubes cut", "Still trapped"],
   ]

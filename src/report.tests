@@ -126,7 +126,7 @@ fn check_unvented(report: Str, unvented: [Set<Point>]) {
 // resin before and after, each hole's line with its warnings, the unvented chambers, and this
 // side's row of the table.
 fn check_report(model: Model, down: Side, options: Options = Options {}) {
-  report = write(model, down, options)
+  report = compose(model, down, options)
   before = plain.shape_of(model)
   trapped = before.trapped(down)
   check_resin(report, "Printed with its {down.name} down", before, down)
@@ -209,19 +209,20 @@ test "the warnings are right in many models, with each side down" {
 
 test "a hole is called downward or sideways by how the model stands on the printer" {
   bead = draw(["VVV VVV VVV", "VVV V.# VVV", "VVV VVV VVV"])
-  expect write(bead, :right).contains("toward the right (downward).")
-  expect write(bead, each(:bottom, :top, :front, :back)).contains("toward the right (sideways).")
-  expect write(bead, :left).contains("No hole can be made.")
+  expect compose(bead, :right).contains("toward the right (downward).")
+  expect compose(bead, each(:bottom, :top, :front, :back)).contains("toward the right (sideways).")
+  expect compose(bead, :left).contains("No hole can be made.")
 }
 
 test "resin that's walled in by loose cubes is blamed on losing a piece" {
   model = draw(samples.six_loose_cubes)
-  expect write(model, none, Options { max_length: each(none, 1) }).contains("remove a whole piece")
+  expect compose(model, none, Options { max_length: each(none, 1) })
+    .contains("remove a whole piece")
 }
 
 // Each cut that would drain more has to do one of the things that the report warns of.
 fn check_reasons(model: Model, down: Side, max_length: Int?) {
-  report = write(model, down, Options { max_length })
+  report = compose(model, down, Options { max_length })
   made = hole_lines(report).flat_map(line => cubes_to_cut(line))
   shape = plain.shape_of(model).without(made)
   for cut in Shape { ..shape, visible: Set() }.draining_cuts(down) {
@@ -255,12 +256,12 @@ test "the table is the same for any side down, and marks the side whose plan is 
   down: Side,
 ) {
   model = random_model(seed)
-  report = write(model, none)
-  expect report.lines()[..9] == write(model, down).lines()[..9]
+  report = compose(model, none)
+  expect report.lines()[..9] == compose(model, down).lines()[..9]
   marked = Side.all.filter(side => {
     report.lines().any(line => line.starts_with(side.name) and line.ends_with(" best"))
   })
 
   expect marked == [outcomes.best(outcomes.compare(model)).down]
-  expect report == write(model, marked[0])
+  expect report == compose(model, marked[0])
 }
