@@ -223,8 +223,13 @@ pub fn Shape.best_vent(
         first.row - origin.row,
         first.column - origin.column,
       ].sum(difference => difference.abs())
-      is_direct = neighbors(last).any(next => @is_open_air(next, once_sealed))
-      preferences: List<Int> = [Int(not is_direct), -height(first, down), cubes.size, -distance]
+      ends_at_original_air = neighbors(last).any(next => @is_open_air(next, once_sealed))
+      preferences: List<Int> = [
+        Int(not ends_at_original_air),
+        -height(first, down),
+        cubes.size,
+        -distance,
+      ]
       rank = preferences + [first.layer, first.row, first.column, Int(toward)]
       found.push(Vent { cubes, toward, rank })
     }

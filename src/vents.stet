@@ -27,15 +27,28 @@ pub type VentFinder {
 }
 
 // `lining` is the cells that touch a cube.
-type Chamber { lowest: Point, lining: List<Point>, state: State = :full }
-type State = full | needs_vent | vented
+type Chamber { lowest: Point, lining: List<Point>, state: ChamberState = :full }
 
-// What's in a cell, as far as a vent is concerned. `cut` is an earlier hole or vent.
-type Space = cube | cut | sealed | vented | always_open
+// A chamber is full until any of its resin drains. From then on it needs a vent, until it has one.
+type ChamberState = full | needs_vent | has_vent
+
+// What's in a cell, as far as a vent is concerned.
+type Space =
+  | cube
+  | cut  // an earlier hole or vent
+  | sealed_chamber
+  | vented_chamber
+  | original_air  // air that was open to the outside before any drilling
 
 // It doesn't hold a Hole, whose list would slow the heap down.
 // `distance` is from the first cube to the chamber's lowest cell.
-data Candidate { first: Point, toward: Side, length: Int, ends_at_old_air: Bool, distance: Int }
+data Candidate {
+  first: Point,
+  toward: Side,
+  length: Int,
+  ends_at_original_air: Bool,
+  distance: Int,
+}
 
 fn Candidate.vent(self) -> Hole {
   Hole { first: @first, toward: @toward, length: @length, is_vent: true }
@@ -94,7 +107,7 @@ fn buried_cubes(model: Model) -> CellSet {
 pub fn VentFinder.note_cut(edit self, hole: Hole, drained: [Point]) {
   if hole.is_vent {
     for cell in hole.first.neighbors() {
-      if @chamber_at(cell) is some(number) { @set_state(number, :vented) }
+      if @chamber_at(cell) is some(number) { @set_state(number, :has_vent) }
     }
   }
 
@@ -111,7 +124,7 @@ fn VentFinder.chamber_at(self, cell: Point) -> Size? {
   if bounds.has(cell) { try @chamber_numbers[cell_set.index_of(bounds, cell)] } else { none }
 }
 
-fn VentFinder.set_state(edit self, number: Size, state: State) {
+fn VentFinder.set_state(edit self, number: Size, state: ChamberState) {
   if @chambers[number].state == state { return }
   @chambers[number].state = state
   for cell in copy @chambers[number].lining { @note_change(cell) }
@@ -192,7 +205,7 @@ fn VentFinder.offer(edit self, model: Model, first: Point, toward: Side, length:
 // nothing that a vent mustn't.
 fn VentFinder.assess(self, model: Model, vent: Hole) -> Candidate? {
   distance = try @distance_from_chamber(vent.first)
-  var ends_at_air = false, ends_at_old_air = false
+  var ends_at_air = false, ends_at_original_air = false
 
   // Most rows are ruled out by their last cube, so that comes first.
   for index in reverse 0..vent.length {
@@ -202,10 +215,10 @@ fn VentFinder.assess(self, model: Model, vent: Hole) -> Candidate? {
       match @space(model, next) {
         :cube => {}
         :cut => return none
-        :sealed => if index > 0 { return none }
-        :vented | :always_open if index < vent.length - 1 => return none
-        :vented => ends_at_air = true
-        :always_open => (ends_at_air, ends_at_old_air) = (true, true)
+        :sealed_chamber => if index > 0 { return none }
+        :vented_chamber | :original_air if index < vent.length - 1 => return none
+        :vented_chamber => ends_at_air = true
+        :original_air => (ends_at_air, ends_at_original_air) = (true, true)
       }
     }
   }
@@ -215,7 +228,7 @@ fn VentFinder.assess(self, model: Model, vent: Hole) -> Candidate? {
     first: vent.first,
     toward: vent.toward,
     length: vent.length,
-    ends_at_old_air,
+    ends_at_original_air,
     distance,
   }
 }
@@ -238,16 +251,16 @@ fn VentFinder.distance_from_chamber(self, cube: Point) -> Int? {
 fn VentFinder.space(self, model: Model, cell: Point) -> Space {
   if model.cubes.has(cell) { return :cube }
   if @undrilled.has(cell) { return :cut }
-  number = @chamber_at(cell) else return :always_open
-  if @chambers[number].state is :vented { :vented } else { :sealed }
+  number = @chamber_at(cell) else return :original_air
+  if @chambers[number].state is :has_vent { :vented_chamber } else { :sealed_chamber }
 }
 
-fn Space.is_open_air(self) -> Bool { self is :vented | :always_open }
+fn Space.is_open_air(self) -> Bool { self is :vented_chamber | :original_air }
 
 // The smallest comes first.
 inline fn Candidate.rank(self, down: Side) -> (Bool, Int, Int, Int, Int, Int, Int, Int) {
   (
-    not @ends_at_old_air,
+    not @ends_at_original_air,
     -@first.height(down),
     @length,
     -@distance,
