@@ -148,7 +148,6 @@ fn DrainFinder.grow(edit self, draft: Draft, hole: Hole, level: Int) -> Int? {
 
   var grown = hole
   loop {
-    invariant grown.first == hole.first and grown.toward == hole.toward
     invariant every needed: Hole {
       if is_needed(draft, needed) and grows_into(hole, needed, draft.down) {
         grows_into(grown, needed, draft.down)

@@ -87,6 +87,7 @@ fn Planner.let_air_in(edit self, undrilled: Model) {
   @vent_finder = VentFinder(undrilled, @draft.trapped, @draft.down, @draft.options)
   var has_seen_every_wall = true
   loop {
+    // The proof can do without this line, but it says why the loop may end where it does.
     invariant if has_seen_every_wall {
       has_no_hole_left(@draft.model, @draft.down, @draft.options.max_length)
     }
